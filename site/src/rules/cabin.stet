@@ -1,0 +1,58 @@
+// Who may get into a cabin, and who gets out.
+import ./stations { Station }
+
+pub const seats = 10
+
+// `joined` is when they joined the queue, in seconds since midnight.
+pub data Rider { from: Station, to: Station, joined: Int, uses_wheelchair: Bool = false }
+  where from.is_above(to)
+
+pub type Cabin { pub readonly riders: List<Rider> = [], pub readonly reserved_for: Station? = none }
+  claim @riders.size <= seats
+  // A cabin that's reserved for a station has nobody who would still be aboard there.
+  claim if @reserved_for is some(station) {
+    every rider in @riders { rider.to.meters <= station.meters }
+  }
+
+pub fn Cabin.new(reserved_for: Station? = none) -> Cabin { Cabin { reserved_for } }
+
+pub fn Cabin.is_full(self) -> Bool { @riders.size == seats }
+
+pub fn Cabin.admits(self, rider: Rider) -> Bool {
+  if @reserved_for is some(station) { not station.is_above(rider.to) } else { true }
+}
+
+// Lets out the riders whose stop this is, and returns how many they were. A reservation lasts until
+// the cabin gets to its station.
+pub fn Cabin.arrive(edit self, station: Station) -> Int {
+  claim @riders == old @riders.filter(rider => rider.to != station)
+  claim result == old @riders.count(rider => rider.to == station)
+  claim @reserved_for == if old @reserved_for == station { none } else { old @reserved_for }
+
+  before = @riders.size
+  @riders.retain(rider => rider.to != station)
+  if @reserved_for == station { @reserved_for = none }
+  before - @riders.size
+}
+
+// Takes riders from the queue, and returns those who got in.
+pub fn Cabin.board(edit self, edit queue: List<Rider>) -> List<Rider> {
+  // They're the first in line of those whom the reservation allows, and as many as will fit.
+  spec allowed = old queue.filter(rider => @admits(rider))
+  claim result == allowed[..min(allowed.size, seats - old @riders.size)]
+  claim @riders == old @riders + result and @reserved_for == old @reserved_for
+  claim is_permutation(old queue, result + queue)
+
+  var boarded = List<Rider>(), left_behind = List<Rider>()
+  for rider in queue {
+    if @riders.size + boarded.size < seats and @admits(rider) {
+      boarded.push(rider)
+    } else {
+      left_behind.push(rider)
+    }
+  }
+
+  @riders.extend(boarded)
+  queue = left_behind
+  boarded
+}

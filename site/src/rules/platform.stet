@@ -1,0 +1,51 @@
+// The queue at one station, and a record of how long its riders have waited. Times are in seconds.
+import ./cabin { Cabin, Rider }
+
+pub type Platform {
+  pub readonly queue: List<Rider> = [],
+  pub readonly boarded: Int = 0,
+  // These two cover only the riders who have boarded.
+  past_waits: Int = 0,
+  longest_past_wait: Int = 0,
+}
+
+pub fn Platform.new() -> Platform { Platform {} }
+
+// A wheelchair user goes to the front, behind any others who are already there.
+pub fn Platform.join(edit self, rider: Rider) {
+  claim is_permutation(@queue, old @queue + [rider])
+
+  place = if rider.uses_wheelchair { @wheelchairs() } else { @queue.size }
+  @queue.insert(place, rider)
+}
+
+pub fn Platform.wheelchairs(self) -> Int { @queue.count(rider => rider.uses_wheelchair) }
+
+// Boards whom it can, and returns true if one of them uses a wheelchair.
+pub fn Platform.load(edit self, edit cabin: Cabin, now: Int) -> Bool {
+  riders = cabin.board(edit @queue)
+  @boarded += riders.size
+  @past_waits += total_wait(riders, now)
+  @longest_past_wait = max(@longest_past_wait, longest_wait(riders, now))
+  riders.any(rider => rider.uses_wheelchair)
+}
+
+// The longest wait of anyone who is in the queue now.
+pub fn Platform.longest_wait(self, now: Int) -> Int { longest_wait(@queue, now) }
+
+// The longest wait of the morning, whether or not it's over.
+pub fn Platform.worst_wait(self, now: Int) -> Int { max(@longest_past_wait, @longest_wait(now)) }
+
+// All of the morning's waits added up, whether or not they're over.
+pub fn Platform.total_wait(self, now: Int) -> Int { @past_waits + total_wait(@queue, now) }
+
+fn total_wait(riders: [Rider], now: Int) -> Int { riders.sum(rider => now - rider.joined) }
+
+fn longest_wait(riders: [Rider], now: Int) -> Int {
+  claim every rider in riders { now - rider.joined <= result }
+  claim result == 0 or any rider in riders { now - rider.joined == result }
+
+  var longest = 0
+  for rider in riders { longest = max(longest, now - rider.joined) }
+  longest
+}
