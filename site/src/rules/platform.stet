@@ -23,6 +23,11 @@ pub fn Platform.wheelchairs(self) -> Int { @queue.count(rider => rider.uses_whee
 
 // Boards whom it can, and returns true if one of them uses a wheelchair.
 pub fn Platform.load(edit self, edit cabin: Cabin, now: Int) -> Bool {
+  claim @queue.size + cabin.riders.size == old @queue.size + old cabin.riders.size
+  claim every rider in @queue { (old @queue).has(rider) }
+  claim every rider in cabin.riders { (old cabin.riders).has(rider) or (old @queue).has(rider) }
+  claim cabin.reserved_for == old cabin.reserved_for
+
   riders = cabin.board(edit @queue)
   @boarded += riders.size
   @past_waits += total_wait(riders, now)
