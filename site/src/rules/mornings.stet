@@ -1,0 +1,52 @@
+// The mornings that the controller can choose from, each with its own weather and crowds.
+import ./clock { minute, rush_start }
+import ./rope { Wind }
+
+// `demand` scales the number of riders who walk in from the street.
+pub table Morning | label: Str            | demand: F64 {
+  ordinary        | "An ordinary Tuesday" | 1.0
+  windy           | "August winds"        | 0.92
+  market          | "Market day"          | 0.96
+  worst           | "Everything at once"  | 1.0
+}
+
+pub data WindSpell { from: Int, until: Int, wind: Wind }
+
+// Riders whom the connecting line delivers all at once.
+pub data Crowd { time: Int, riders: Int }
+
+pub fn Morning.winds(self) -> List<WindSpell> {
+  match self {
+    :ordinary => [spell(22, 28, :breeze)]
+    :windy => [spell(6, 14, :breeze), spell(20, 28, :strong), spell(35, 39, :gale)]
+    :market => []
+    :worst => [spell(10, 17, :strong), spell(27, 31, :gale), spell(40, 48, :breeze)]
+  }
+}
+
+pub fn Morning.crowds(self) -> List<Crowd> {
+  match self {
+    :ordinary => [crowd(12, 60), crowd(32, 70)]
+    :windy => [crowd(17, 50), crowd(42, 50)]
+    :market => [crowd(6, 70), crowd(16, 100), crowd(26, 120), crowd(36, 90), crowd(46, 60)]
+    :worst => [crowd(8, 70), crowd(21, 90), crowd(34, 100)]
+  }
+}
+
+pub fn Morning.wind_at(self, time: Int) -> Wind {
+  @winds().first_where(it => it.from <= time < it.until)?.wind else :calm
+}
+
+// The lists above give times in minutes past seven.
+fn spell(from: Int, until: Int, wind: Wind) -> WindSpell {
+  WindSpell { from: rush_start + from * minute, until: rush_start + until * minute, wind }
+}
+
+fn crowd(minutes: Int, riders: Int) -> Crowd {
+  Crowd { time: rush_start + minutes * minute, riders }
+}
+
+test "a spell of wind starts and ends on the minute" {
+  winds = [1319, 1320, 1679, 1680].map(seconds => Morning.ordinary.wind_at(rush_start + seconds))
+  expect winds == [:calm, :breeze, :breeze, :calm]
+}

@@ -1,0 +1,47 @@
+// One morning at the controls. The same riders and weather are also given to a line on which
+// nothing is ever reserved, which shows what difference the controller makes.
+import ./cabin { Rider }
+import ./clock { minute, rush_end, rush_start }
+import ./demand { Demand }
+import ./line { Line }
+import ./mornings { Morning }
+import ./pattern { Pattern, all_open }
+import ./rope { Wind }
+
+// The line opens early enough for its first cabins to reach the bottom before the shift begins.
+const warm_up = 5 * minute
+
+pub type Shift {
+  pub readonly morning: Morning,
+  pub readonly now: Int = rush_start - warm_up,
+  pub readonly line: Line = Line(),
+  pub readonly unreserved: Line = Line(),
+  demand: Demand,
+}
+
+pub fn Shift.new(morning: Morning) -> Shift {
+  var shift = Shift { morning, demand: Demand(morning) }
+  for _ in 0..warm_up { shift.tick(all_open) }
+  shift
+}
+
+pub fn Shift.has_begun(self) -> Bool { @now > rush_start }
+
+pub fn Shift.is_over(self) -> Bool { @now >= rush_end }
+
+pub fn Shift.wind(self) -> Wind { @morning.wind_at(@now) }
+
+// Lets one second pass.
+pub fn Shift.tick(edit self, pattern: Pattern) {
+  if @is_over() { return }
+  wind = @wind()
+  @now += 1
+  for rider in @demand.arrivals(@now) { @enter(rider) }
+  @line.run(@now, wind, pattern)
+  @unreserved.run(@now, wind, all_open)
+}
+
+fn Shift.enter(edit self, rider: Rider) {
+  @line.enter(rider)
+  @unreserved.enter(rider)
+}
