@@ -1,5 +1,3 @@
-import ./stations { Station }
-
 fn Shift.run(edit self, seconds: Int, plan: Pattern = all_open) {
   for _ in 0..seconds { @tick(plan) }
 }

@@ -15,6 +15,8 @@ pub type Origin = Station where it != :centro
 pub const origins: List<Origin> = [:wayra, :mirador, :qhatu, :gradas]
 pub const midway: List<Origin> = [:mirador, :qhatu, :gradas]
 
+pub fn Station.initial(self) -> Text { @label.first_bytes(1) }
+
 pub fn Station.is_above(self, other: Station) -> Bool {
   claim result == (Int(self) < Int(other))
 

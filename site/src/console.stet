@@ -1,0 +1,41 @@
+// What the page knows, and everything that the controller can do to it.
+import ./rules/pattern { all_open }
+import ./rules/shift { Shift }
+
+// Seconds on the line for each second of real time.
+pub const paces = [5, 20, 60]
+
+pub var shift = Shift(:ordinary)
+pub var pattern = all_open
+pub var pace = 20
+pub var is_running = false
+
+// How much of the next second has gone by, from 0 to 1.
+pub var part_second = 0.0
+
+pub fn set_pace(chosen: Int) { @pace = chosen }
+
+pub fn toggle_running() { @is_running = not @is_running and not @shift.is_over() }
+
+task keep_time {
+  run while @is_running
+
+  var last_frame = await Window.next_frame()
+  loop {
+    frame = await Window.next_frame()
+
+    // A hidden tab gets no frames, and the morning shouldn't go by unseen.
+    advance(min(frame - last_frame, 250.0) * F64(@pace) / 1000.0)
+    last_frame = frame
+  }
+}
+
+fn advance(seconds: F64) {
+  @part_second += seconds
+  while @part_second >= 1.0 {
+    @part_second -= 1.0
+    @shift.tick(@pattern)
+  }
+
+  if @shift.is_over() { @is_running = false }
+}

@@ -1,0 +1,19 @@
+// The moving picture of the line.
+import extra/zoomable { Zoomable }
+import ../rules/shift { Shift }
+import ../rules/stations { Station }
+import ./cabins { Cabins }
+import ./layout
+import ./platforms { StationShape }
+
+pub view Diagram(shift: Shift, part_second: F64) {
+  <Zoomable label="Diagram of the line" class="diagram">
+    <svg viewBox="0 0 {layout.width} {layout.height}" role="img" aria-label="The Kantuta line">
+      for station in Station.all {
+        <StationShape station={station} line={shift.line} now={shift.now}/>
+      }
+      <path class="rope" d={layout.rope_path()}/>
+      <Cabins line={shift.line} lead={part_second * F64(shift.line.rope.next_move(shift.wind()))}/>
+    </svg>
+  </Zoomable>
+}

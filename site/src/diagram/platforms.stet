@@ -1,0 +1,77 @@
+// A station: its building, the sign on its roof and the queue below it.
+import ../rules/cabin { Rider }
+import ../rules/clock { minute, wait_text }
+import ../rules/line { Line }
+import ../rules/stations { Station }
+import ./layout
+
+const row_size = 25
+const dot_gap = 6
+const queue_top = 82
+
+pub view StationShape(station: Station, line: Line, now: Int) {
+  platform = line.platform(station)
+
+  <g
+    class="station for-{station.name}"
+    transform="translate({layout.station_point(station).pair()})"
+  >
+    <rect class="hall" x="-42" y="-44" width="84" height="100"/>
+    if station == :centro {
+      <Sign station={station} caption="riders finished" figure={line.finished.with_commas()}/>
+      <Deck label="End of the line"/>
+    } else {
+      wait = platform.longest_wait(now)
+      <g class={urgency(wait / minute)}>
+        <Sign station={station} caption="longest wait" figure={wait_text(wait)}/>
+      </g>
+      <Queue station={station} queue={platform.queue}/>
+      <Deck label="{platform.queue.size.with_commas()} waiting"/>
+    }
+  </g>
+}
+
+table urgency(minutes: Int) -> Literal {
+  0..=9   => "short"
+  10..=19 => "long"
+  else    => "dire"
+}
+
+view Sign(station: Station, caption: Str, figure: Str) {
+  <rect class="sign" x="-92" y="-102" width="184" height="58" rx="10"/>
+  <text class="name" x="-80" y="-81">{station.label}</text>
+  <text class="note" x="80" y="-81" text-anchor="end">"{station.altitude.with_commas()} m"</text>
+  <text class="note" x="-80" y="-56">{caption}</text>
+  <text class="figure" x="80" y="-55">{figure}</text>
+}
+
+view Deck(label: Str) {
+  <rect class="deck" x="-80" y="55" width="160" height="20" rx="4"/>
+  <text class="count" y="69.5">{label}</text>
+}
+
+// There's a dot for each rider, as far as the bottom of the picture.
+view Queue(station: Station, queue: [Rider]) {
+  room = (layout.height - layout.station_point(station).y).to_int_clamped(0, 999) - queue_top
+  shown = queue[..min(queue.size, room / dot_gap * row_size)]
+
+  if not shown.is_empty() {
+    rows = shown.size.ceil_div(row_size)
+    <rect class="pen" x="-80" y="66" width="160" height={17 + rows * dot_gap} rx="6"/>
+    for stop in Station.all {
+      <path class="riders for-{stop.name}" d={dots(shown, stop)}/>
+    }
+  }
+}
+
+// One path draws everyone who is going to a stop, since a queue can have hundreds.
+fn dots(queue: [Rider], stop: Station) -> Text {
+  var path = ""
+  for place, rider in queue {
+    if rider.to != stop { continue }
+    (column, row) = (place % row_size - row_size / 2, place / row_size)
+    path.add("M{column * dot_gap} {queue_top + row * dot_gap}h0")
+  }
+
+  path
+}

@@ -1,0 +1,18 @@
+import test_tabs { BrowserTab, css, open_tab, wait }
+
+// At four frames a second and the fastest pace, each frame is 15 seconds on the line.
+pub fn open_console() -> BrowserTab {
+  tab = open_tab("/")
+  tab.set_frame_rate(4)
+  tab.click("60×")
+  tab
+}
+
+pub fn text_of(tab: BrowserTab, selector: Str) -> Text { tab.texts(css(selector)).join(" | ") }
+
+// Runs the line until the clock shows this time, and pauses it there.
+pub fn run_until(tab: BrowserTab, time: Str) {
+  tab.click(css(".run"))
+  while text_of(tab, ".clock") < time { wait(250ms) }
+  if tab.is_visible("Pause") { tab.click("Pause") }
+}
