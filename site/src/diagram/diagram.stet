@@ -1,14 +1,17 @@
 // The moving picture of the line.
 import extra/zoomable { Zoomable }
+import ../rules/clock { minute }
 import ../rules/shift { Shift }
 import ../rules/stations { Station }
 import ./cabins { Cabins }
 import ./layout
 import ./platforms { StationShape }
+import ./scenery { Scenery }
 
 pub view Diagram(shift: Shift, part_second: F64) {
   <Zoomable label="Diagram of the line" class="diagram">
     <svg viewBox="0 0 {layout.width} {layout.height}" role="img" aria-label="The Kantuta line">
+      <Scenery minute_start={shift.now - shift.now % minute}/>
       for station in Station.all {
         <StationShape station={station} line={shift.line} now={shift.now}/>
       }

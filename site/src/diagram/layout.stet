@@ -27,7 +27,7 @@ pub fn Point.toward(self, other: Point, share: F64) -> Point {
 
 pub fn station_point(station: Station) -> Point {
   Point {
-    x: 116.0 + 1056.0 * F64(station.meters) / line_length,
+    x: 140.0 + 990.0 * F64(station.meters) / line_length,
     y: 116.0 + F64(Station.wayra.altitude - station.altitude) / 2.0,
   }
 }

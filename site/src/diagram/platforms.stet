@@ -7,7 +7,8 @@ import ./layout
 
 const row_size = 25
 const dot_gap = 6
-const queue_top = 82
+const queue_top = 85
+const queue_right = 24
 
 pub view StationShape(station: Station, line: Line, now: Int) {
   platform = line.platform(station)
@@ -16,9 +17,9 @@ pub view StationShape(station: Station, line: Line, now: Int) {
     class="station for-{station.name}"
     transform="translate({layout.station_point(station).pair()})"
   >
-    <rect class="hall" x="-42" y="-44" width="84" height="100"/>
+    <rect class="hall" x="-32" y="-46" width="62" height="106"/>
     if station == :centro {
-      <Sign station={station} caption="riders finished" figure={line.finished.with_commas()}/>
+      <Sign station={station} caption="all trips finished" figure={line.finished.with_commas()}/>
       <Deck label="End of the line"/>
     } else {
       wait = platform.longest_wait(now)
@@ -38,16 +39,16 @@ table urgency(minutes: Int) -> Literal {
 }
 
 view Sign(station: Station, caption: Str, figure: Str) {
-  <rect class="sign" x="-92" y="-102" width="184" height="58" rx="10"/>
-  <text class="name" x="-80" y="-81">{station.label}</text>
-  <text class="note" x="80" y="-81" text-anchor="end">"{station.altitude.with_commas()} m"</text>
-  <text class="note" x="-80" y="-56">{caption}</text>
-  <text class="figure" x="80" y="-55">{figure}</text>
+  <rect class="sign" x="-44" y="-102" width="184" height="58" rx="10"/>
+  <text class="name" x="-32" y="-81">{station.label}</text>
+  <text class="note" x="128" y="-81" text-anchor="end">"{station.altitude.with_commas()} m"</text>
+  <text class="note" x="-32" y="-56">{caption}</text>
+  <text class="figure" x="128" y="-55">{figure}</text>
 }
 
 view Deck(label: Str) {
-  <rect class="deck" x="-80" y="55" width="160" height="20" rx="4"/>
-  <text class="count" y="69.5">{label}</text>
+  <rect class="deck" x="-128" y="58" width="160" height="20" rx="4"/>
+  <text class="count" x="-48" y="72.5">{label}</text>
 }
 
 // There's a dot for each rider, as far as the bottom of the picture.
@@ -57,7 +58,7 @@ view Queue(station: Station, queue: [Rider]) {
 
   if not shown.is_empty() {
     rows = shown.size.ceil_div(row_size)
-    <rect class="pen" x="-80" y="66" width="160" height={17 + rows * dot_gap} rx="6"/>
+    <rect class="pen" x="-128" y="69" width="160" height={17 + rows * dot_gap} rx="6"/>
     for stop in Station.all {
       <path class="riders for-{stop.name}" d={dots(shown, stop)}/>
     }
@@ -69,8 +70,8 @@ fn dots(queue: [Rider], stop: Station) -> Text {
   var path = ""
   for place, rider in queue {
     if rider.to != stop { continue }
-    (column, row) = (place % row_size - row_size / 2, place / row_size)
-    path.add("M{column * dot_gap} {queue_top + row * dot_gap}h0")
+    (column, row) = (place % row_size, place / row_size)
+    path.add("M{queue_right - column * dot_gap} {queue_top + row * dot_gap}h0")
   }
 
   path
