@@ -14,3 +14,9 @@
 .console { display: grid; grid-template-columns: minmax(0, 1fr); gap: 0.75rem; max-width: 88rem; margin-inline: auto; padding: 0.75rem 1rem 2rem }
 .console > header { display: flex; flex-wrap: wrap; gap: 0.75rem; align-items: center; justify-content: space-between }
 h1 { font-size: 1.25rem }
+h2 { font-size: 1rem }
+
+.panels { display: flex; flex-wrap: wrap; gap: 0.75rem }
+.panels > .card { --gap: 0.6rem; flex: 1 1 19rem; min-width: 0; padding: 0.75rem 1rem; align-content: start }
+.panels > .card:first-child { flex-basis: 35.5rem }
+.panels header { min-height: 1.75rem }

@@ -1,6 +1,8 @@
+import widgets/tooltips
 import ./console
 import ./diagram/diagram { Diagram }
 import ./panels/controls { Controls }
+import ./panels/pattern_editor { PatternEditor }
 
 view Page() {
   <main class="console dark">
@@ -12,5 +14,9 @@ view Page() {
       <Controls/>
     </header>
     <Diagram shift={console.shift} part_second={console.part_second}/>
+    <div class="panels">
+      <PatternEditor/>
+    </div>
+    <tooltips.Tooltips/>
   </main>
 }

@@ -17,6 +17,14 @@ pub fn set_pace(chosen: Int) { @pace = chosen }
 
 pub fn toggle_running() { @is_running = not @is_running and not @shift.is_over() }
 
+pub fn cycle_cabin(place: Int) { @pattern.cycle(place) }
+
+pub fn add_cabin() { @pattern.grow() }
+
+pub fn remove_cabin() { @pattern.shrink() }
+
+pub fn open_all() { @pattern = all_open }
+
 task keep_time {
   run while @is_running
 

@@ -13,9 +13,9 @@ fn suggested(queues: [(Origin, Int, Int)]) -> Text {
 }
 
 test "every cabin stays open while the queues are short" {
-  expect suggested([]) == "w"
-  expect suggested([(:wayra, 8, 0), (:mirador, 2, 0), (:gradas, 3, 0)]) == "w"
-  expect suggested([(:wayra, 300, 9)]) == "w"
+  expect suggested([]) == "wwwwwwww"
+  expect suggested([(:wayra, 8, 0), (:mirador, 2, 0), (:gradas, 3, 0)]) == "wwwwwwww"
+  expect suggested([(:wayra, 300, 9)]) == "wwwwwwww"
 }
 
 test "cabins are shared by the time that each queue has waited, and spread out" {

@@ -12,7 +12,8 @@ pub fn Pattern.new(take cabins: List<Origin>) -> Pattern {
   Pattern { cabins }
 }
 
-pub const all_open = Pattern([:wayra])
+// One cabin would do, but eight leave the controller some to reserve.
+pub const all_open = Pattern(List.filled(8, origins[0]))
 
 // The reservation of the cabin that leaves the top as this departure. It goes by the rope's own
 // count, so that a pattern that's changed often doesn't keep starting over from its first cabin.
@@ -24,6 +25,8 @@ pub fn Pattern.reservation(self, departure: Int) -> Station? {
 pub fn Pattern.place_of(self, departure: Int) -> Int { departure.floor_mod(@cabins.size) }
 
 pub fn Pattern.count_for(self, station: Station) -> Int { @cabins.count(it => it == station) }
+
+pub fn Pattern.reserved(self) -> Int { @cabins.size - @count_for(:wayra) }
 
 pub fn Pattern.can_grow(self) -> Bool { @cabins.size < longest }
 
@@ -53,5 +56,5 @@ test "a pattern has from one to twelve cabins" {
   for _ in 0..20 { pattern.grow() }
   expect pattern.cabins.size == 12
   for _ in 0..20 { pattern.shrink() }
-  expect pattern == all_open
+  expect pattern.cabins.size == 1
 }

@@ -1,0 +1,13 @@
+.cabins { display: flex; flex-wrap: wrap; row-gap: 0.5rem }
+.cabins button { display: grid; gap: 0; justify-items: center; width: 2.75rem; padding: 0 0 0.25rem; border-radius: 0 }
+.cabins button:hover { filter: brightness(1.15) }
+.cabins small { color: var(--muted-foreground); font-size: 0.7rem }
+
+/* The cabin that leaves next is underlined. */
+.cabins .next { box-shadow: 0 2px var(--foreground) }
+
+svg { display: block; width: 100% }
+path { stroke: var(--muted-foreground); stroke-width: 2 }
+.body { fill: var(--station) }
+.window { fill: #211a3d }
+text { fill: var(--station); font-size: 15px; font-weight: 700; text-anchor: middle }

@@ -1,0 +1,83 @@
+// The row of cabins in which the controller sets the pattern.
+import icons { Icon }
+import ../console
+import ../rules/pattern { Pattern, all_open }
+import ../rules/stations { Station, midway }
+
+pub view PatternEditor() {
+  current = console.pattern
+  next = current.place_of(console.shift.line.rope.departures() + 1)
+
+  <section class="card stack pattern">
+    <header class="row">
+      <h2>"Your pattern"</h2>
+      <small class="muted">"Press a cabin to change its station."</small>
+      <PatternButtons current={current}/>
+    </header>
+    <div class="cabins">
+      for place, station in current.cabins key place {
+        <button
+          class="plain"
+          class.next={place == next}
+          aria-label="Cabin {place + 1}: {use_of(station)}"
+          on.click={console.cycle_cabin(place)}
+        >
+          <CabinIcon station={station}/>
+          <small>{use_of(station)}</small>
+        </button>
+      }
+    </div>
+    <p class="summary">{summary(current)}</p>
+    if current.count_for(:wayra) == 0 {
+      <p class="warning" role="alert">
+        "With no open cabin, nobody can leave Alto Wayra for Centro."
+      </p>
+    }
+  </section>
+}
+
+view PatternButtons(current: Pattern) {
+  <div class="row end">
+    <button class="small ghost" disabled={current.reserved() == 0} on.click={console.open_all()}>
+      "Open all"
+    </button>
+    <button
+      class="small icon"
+      aria-label="Remove the last cabin"
+      data-tip="Remove the last cabin"
+      disabled={not current.can_shrink()}
+      on.click={console.remove_cabin()}
+    >
+      <Icon name={icons.minus}/>
+    </button>
+    <button
+      class="small icon"
+      aria-label="Add a cabin"
+      data-tip="Add a cabin"
+      disabled={not current.can_grow()}
+      on.click={console.add_cabin()}
+    >
+      <Icon name={icons.plus}/>
+    </button>
+  </div>
+}
+
+pub view CabinIcon(station: Station) {
+  <svg class="for-{station.name}" viewBox="0 0 44 46" aria-hidden="true">
+    <path d="M0 1h44M22 1v10"/>
+    <rect class="body" x="4" y="9" width="36" height="36" rx="8"/>
+    <rect class="window" x="7" y="14" width="30" height="19" rx="4"/>
+    if station != :wayra { <text x="22" y="29">{station.initial()}</text> }
+  </svg>
+}
+
+fn use_of(station: Station) -> Text {
+  if station == :wayra { "Open" } else { station.label }
+}
+
+pub fn summary(plan: Pattern) -> Text {
+  if plan.reserved() == 0 { return "Every cabin is open to riders at the top." }
+  served = midway.filter(station => plan.count_for(station) > 0)
+  shares = served.map(station => "{plan.count_for(station)} for {station.label}")
+  "Reserves {plan.reserved()} in every {plan.cabins.size}: {shares.join(", ")}."
+}

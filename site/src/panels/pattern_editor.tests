@@ -1,0 +1,46 @@
+import test_tabs { css, role }
+import ../helpers { open_console, run_until, text_of }
+
+with test_tabs
+
+test "pressing a cabin takes it through each midway station, and then opens it again" {
+  tab = open_console()
+  for use in ["Open", "Mirador", "Qhatu"] { tab.click("Cabin 2: {use}") }
+  tab.click("Cabin 4: Open")
+  tab.click("Cabin 5: Open")
+  expect text_of(tab, ".pattern .summary") == "Reserves 3 in every 8: 2 for Mirador, 1 for Gradas."
+  tab.click("Cabin 2: Gradas")
+  expect text_of(tab, ".pattern .summary") == "Reserves 2 in every 8: 2 for Mirador."
+  tab.click("Open all")
+  expect text_of(tab, ".pattern .summary") == "Every cabin is open to riders at the top."
+  expect tab.count(css(".pattern .cabins button")) == 8
+}
+
+test "a pattern has one to twelve cabins, and one that shuts out the top gets a warning" {
+  tab = open_console()
+  for _ in 0..4 { tab.click("Add a cabin") }
+  expect tab.is_disabled("Add a cabin")
+  for _ in 0..11 { tab.click("Remove the last cabin") }
+  expect tab.is_disabled("Remove the last cabin") and not tab.is_visible(role(:alert))
+  tab.click("Cabin 1: Open")
+  expect tab.has_text(role(:alert), "With no open cabin")
+}
+
+test "cabins leave by the pattern, starting with the one that's marked as next" {
+  tab = open_console()
+  expect tab.name_of(css(".pattern .next")) == "Cabin 8: Open"
+  tab.click("Cabin 8: Open")
+
+  // Five cabins leave each minute, and each is six departures from Mirador.
+  run_until(tab, "07:01")
+  expect tab.count(css(".cabin.for-mirador")) == 1
+  expect text_of(tab, ".cabin.for-mirador text").starts_with("M·")
+  expect tab.count(css(".cabin.for-mirador circle:not(.for-mirador)")) == 0
+  tab.click("Open all")
+  expect tab.count(css(".cabin.for-mirador")) == 1
+  run_until(tab, "07:02")
+  expect tab.count(css(".cabin.for-mirador")) == 0
+
+  // Ten have left, which is once through the pattern and two more.
+  expect tab.name_of(css(".pattern .next")) == "Cabin 2: Open"
+}
