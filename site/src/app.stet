@@ -3,6 +3,7 @@ import ./console
 import ./diagram/diagram { Diagram }
 import ./panels/controls { Controls }
 import ./panels/pattern_editor { PatternEditor }
+import ./panels/suggestion { Suggestion }
 
 view Page() {
   <main class="console dark">
@@ -16,6 +17,7 @@ view Page() {
     <Diagram shift={console.shift} part_second={console.part_second}/>
     <div class="panels">
       <PatternEditor/>
+      <Suggestion/>
     </div>
     <tooltips.Tooltips/>
   </main>

@@ -6,9 +6,12 @@ import ./rules/shift { Shift }
 pub const paces = [5, 20, 60]
 
 pub var shift = Shift(:ordinary)
-pub var pattern = all_open
 pub var pace = 20
 pub var is_running = false
+
+var own_pattern = all_open
+pub var is_following = false
+pub live pattern = if @is_following { @shift.suggestion } else { @own_pattern }
 
 // How much of the next second has gone by, from 0 to 1.
 pub var part_second = 0.0
@@ -17,13 +20,33 @@ pub fn set_pace(chosen: Int) { @pace = chosen }
 
 pub fn toggle_running() { @is_running = not @is_running and not @shift.is_over() }
 
-pub fn cycle_cabin(place: Int) { @pattern.cycle(place) }
+pub fn cycle_cabin(place: Int) {
+  set_following(false)
+  @own_pattern.cycle(place)
+}
 
-pub fn add_cabin() { @pattern.grow() }
+pub fn add_cabin() {
+  set_following(false)
+  @own_pattern.grow()
+}
 
-pub fn remove_cabin() { @pattern.shrink() }
+pub fn remove_cabin() {
+  set_following(false)
+  @own_pattern.shrink()
+}
 
-pub fn open_all() { @pattern = all_open }
+pub fn open_all() {
+  set_following(false)
+  @own_pattern = all_open
+}
+
+pub fn take_suggestion() { @own_pattern = @shift.suggestion }
+
+// The controller takes over from whatever pattern the autopilot was running.
+pub fn set_following(is_on: Bool) {
+  @own_pattern = @pattern
+  @is_following = is_on
+}
 
 task keep_time {
   run while @is_running

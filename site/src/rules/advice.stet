@@ -10,8 +10,8 @@ const pattern_size = 10
 const patience = 3 * minute
 
 // An open cabin can serve any station, so the top starts with this much need. That keeps every
-// cabin open while the queues are short.
-const head_start = 80 * minute
+// cabin open until a midway station has about a cabinful waiting, or a few who have waited long.
+const head_start = 200 * minute
 
 pub fn suggest(line: Line, now: Int) -> Pattern {
   // The top is never shut out, and no cabin is reserved for a platform with nobody on it.

@@ -15,12 +15,13 @@ fn suggested(queues: [(Origin, Int, Int)]) -> Text {
 test "every cabin stays open while the queues are short" {
   expect suggested([]) == "wwwwwwww"
   expect suggested([(:wayra, 8, 0), (:mirador, 2, 0), (:gradas, 3, 0)]) == "wwwwwwww"
+  expect suggested([(:wayra, 16, 0), (:gradas, 4, 1)]) == "wwwwwwww"
   expect suggested([(:wayra, 300, 9)]) == "wwwwwwww"
 }
 
 test "cabins are shared by the time that each queue has waited, and spread out" {
   // The needs are 600, 200 and 200 minutes.
-  expect suggested([(:wayra, 260, 1), (:mirador, 20, 9), (:qhatu, 200, 0)]) == "wwmqwwwmqw"
+  expect suggested([(:wayra, 200, 1), (:mirador, 20, 9), (:qhatu, 200, 0)]) == "wwmqwwwmqw"
 }
 
 test "one rider who has waited longest gets a cabin, however big the crowd at the top" {

@@ -1,5 +1,6 @@
 // One morning at the controls. The same riders and weather are also given to a line on which
 // nothing is ever reserved, which shows what difference the controller makes.
+import ./advice { suggest }
 import ./cabin { Rider }
 import ./clock { minute, rush_end, rush_start }
 import ./demand { Demand }
@@ -16,6 +17,8 @@ pub type Shift {
   pub readonly now: Int = rush_start - warm_up,
   pub readonly line: Line = Line(),
   pub readonly unreserved: Line = Line(),
+  // This is renewed once a minute, so that it holds still long enough to be read.
+  pub readonly suggestion: Pattern = all_open,
   demand: Demand,
 }
 
@@ -39,7 +42,10 @@ pub fn Shift.tick(edit self, pattern: Pattern) {
   for rider in @demand.arrivals(@now) { @enter(rider) }
   @line.run(@now, wind, pattern)
   @unreserved.run(@now, wind, all_open)
+  if @now % minute == 0 { @renew_suggestion() }
 }
+
+fn Shift.renew_suggestion(edit self) { @suggestion = suggest(@line, @now) }
 
 fn Shift.enter(edit self, rider: Rider) {
   @line.enter(rider)
