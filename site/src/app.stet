@@ -1,6 +1,7 @@
 import widgets/tooltips
 import ./console
 import ./diagram/diagram { Diagram }
+import ./panels/conditions { Conditions }
 import ./panels/controls { Controls }
 import ./panels/pattern_editor { PatternEditor }
 import ./panels/suggestion { Suggestion }
@@ -18,6 +19,7 @@ view Page() {
     <div class="panels">
       <PatternEditor/>
       <Suggestion/>
+      <Conditions/>
     </div>
     <tooltips.Tooltips/>
   </main>

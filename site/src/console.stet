@@ -1,6 +1,6 @@
 // What the page knows, and everything that the controller can do to it.
 import ./rules/pattern { all_open }
-import ./rules/shift { Shift }
+import ./rules/shift { Shift, Trouble }
 
 // Seconds on the line for each second of real time.
 pub const paces = [5, 20, 60]
@@ -19,6 +19,8 @@ pub var part_second = 0.0
 pub fn set_pace(chosen: Int) { @pace = chosen }
 
 pub fn toggle_running() { @is_running = not @is_running and not @shift.is_over() }
+
+pub fn cause(trouble: Trouble) { @shift.cause(trouble) }
 
 pub fn cycle_cabin(place: Int) {
   set_following(false)

@@ -6,16 +6,18 @@ import ./layout
 
 // `lead` is how many meters the rope has run since the last whole second.
 pub view Cabins(line: Line, lead: F64) {
-  for number in 0..cabin_count {
-    position = line.rope.position(number)
-    place = layout.cabin_placement(min(F64(position) + lead, F64(length)))
-    <g
-      class={if position < Station.centro.meters { "going-down" } else { "going-up" }}
-      transform="translate({place.grip.pair()}) scale({place.scale.to_fixed(2)})"
-    >
-      <CabinShape cabin={line.cabins[number]}/>
-    </g>
-  }
+  <g class="on-rope">
+    for number in 0..cabin_count {
+      position = line.rope.position(number)
+      place = layout.cabin_placement(min(F64(position) + lead, F64(length)))
+      <g
+        class={if position < Station.centro.meters { "going-down" } else { "going-up" }}
+        transform="translate({place.grip.pair()}) scale({place.scale.to_fixed(2)})"
+      >
+        <CabinShape cabin={line.cabins[number]}/>
+      </g>
+    }
+  </g>
 }
 
 // A cabin has the color of the station that it's reserved for, and a rider that of their stop.

@@ -37,6 +37,12 @@ pub fn Morning.wind_at(self, time: Int) -> Wind {
   @winds().first_where(it => it.from <= time < it.until)?.wind else :calm
 }
 
+pub fn Morning.next_wind(self, time: Int) -> WindSpell? {
+  @winds().first_where(it => it.from > time)
+}
+
+pub fn Morning.next_crowd(self, time: Int) -> Crowd? { @crowds().first_where(it => it.time > time) }
+
 // The lists above give times in minutes past seven.
 fn spell(from: Int, until: Int, wind: Wind) -> WindSpell {
   WindSpell { from: rush_start + from * minute, until: rush_start + until * minute, wind }

@@ -8,9 +8,16 @@ import ./line { Line }
 import ./mornings { Morning }
 import ./pattern { Pattern, all_open }
 import ./rope { Wind }
+import ./stations { Origin }
 
 // The line opens early enough for its first cabins to reach the bottom before the shift begins.
 const warm_up = 5 * minute
+
+const gust_length = 2 * minute
+pub const extra_crowd = 80
+
+// What the controller can add to a morning, to see how a pattern copes.
+pub type Trouble = gust | crowd | wheelchair(Origin)
 
 pub type Shift {
   pub readonly morning: Morning,
@@ -20,6 +27,7 @@ pub type Shift {
   // This is renewed once a minute, so that it holds still long enough to be read.
   pub readonly suggestion: Pattern = all_open,
   demand: Demand,
+  gust_until: Int = 0,
 }
 
 pub fn Shift.new(morning: Morning) -> Shift {
@@ -32,7 +40,9 @@ pub fn Shift.has_begun(self) -> Bool { @now > rush_start }
 
 pub fn Shift.is_over(self) -> Bool { @now >= rush_end }
 
-pub fn Shift.wind(self) -> Wind { @morning.wind_at(@now) }
+pub fn Shift.wind(self) -> Wind {
+  if @now < @gust_until { :gale } else { @morning.wind_at(@now) }
+}
 
 // Lets one second pass.
 pub fn Shift.tick(edit self, pattern: Pattern) {
@@ -43,6 +53,17 @@ pub fn Shift.tick(edit self, pattern: Pattern) {
   @line.run(@now, wind, pattern)
   @unreserved.run(@now, wind, all_open)
   if @now % minute == 0 { @renew_suggestion() }
+}
+
+pub fn Shift.cause(edit self, trouble: Trouble) {
+  if @is_over() { return }
+  match trouble {
+    :gust => @gust_until = @now + gust_length
+    :crowd => for rider in @demand.crowd(extra_crowd, @now) { @enter(rider) }
+    :wheelchair(from) => @enter(Rider { from, to: :centro, joined: @now, uses_wheelchair: true })
+  }
+
+  @renew_suggestion()
 }
 
 fn Shift.renew_suggestion(edit self) { @suggestion = suggest(@line, @now) }
