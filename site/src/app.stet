@@ -4,6 +4,7 @@ import ./diagram/diagram { Diagram }
 import ./panels/conditions { Conditions }
 import ./panels/controls { Controls }
 import ./panels/pattern_editor { PatternEditor }
+import ./panels/scoreboard { Scoreboard }
 import ./panels/suggestion { Suggestion }
 
 view Page() {
@@ -20,6 +21,9 @@ view Page() {
       <PatternEditor/>
       <Suggestion/>
       <Conditions/>
+    </div>
+    <div class="panels">
+      <Scoreboard shift={console.shift}/>
     </div>
     <tooltips.Tooltips/>
   </main>

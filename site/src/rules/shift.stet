@@ -1,5 +1,5 @@
-// One morning at the controls. The same riders and weather are also given to a line on which
-// nothing is ever reserved, which shows what difference the controller makes.
+// One morning at the controls. The same riders and weather are also given to two other lines, which
+// show what difference the controller makes. One reserves nothing, and one takes every suggestion.
 import ./advice { suggest }
 import ./cabin { Rider }
 import ./clock { minute, rush_end, rush_start }
@@ -24,6 +24,8 @@ pub type Shift {
   pub readonly now: Int = rush_start - warm_up,
   pub readonly line: Line = Line(),
   pub readonly unreserved: Line = Line(),
+  pub readonly advised: Line = Line(),
+  advised_pattern: Pattern = all_open,
   // This is renewed once a minute, so that it holds still long enough to be read.
   pub readonly suggestion: Pattern = all_open,
   demand: Demand,
@@ -52,7 +54,8 @@ pub fn Shift.tick(edit self, pattern: Pattern) {
   for rider in @demand.arrivals(@now) { @enter(rider) }
   @line.run(@now, wind, pattern)
   @unreserved.run(@now, wind, all_open)
-  if @now % minute == 0 { @renew_suggestion() }
+  @advised.run(@now, wind, @advised_pattern)
+  if @now >= rush_start and @now % minute == 0 { @renew_suggestion() }
 }
 
 pub fn Shift.cause(edit self, trouble: Trouble) {
@@ -66,9 +69,13 @@ pub fn Shift.cause(edit self, trouble: Trouble) {
   @renew_suggestion()
 }
 
-fn Shift.renew_suggestion(edit self) { @suggestion = suggest(@line, @now) }
+fn Shift.renew_suggestion(edit self) {
+  @suggestion = suggest(@line, @now)
+  @advised_pattern = suggest(@advised, @now)
+}
 
 fn Shift.enter(edit self, rider: Rider) {
   @line.enter(rider)
   @unreserved.enter(rider)
+  @advised.enter(rider)
 }

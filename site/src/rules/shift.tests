@@ -1,3 +1,5 @@
+import ./score { worst_wait }
+
 fn Shift.run(edit self, seconds: Int, plan: Pattern = all_open) {
   for _ in 0..seconds { @tick(plan) }
 }
@@ -24,4 +26,13 @@ test "the connecting line delivers its crowd in one second" {
   shift.run(12 * minute)
   just_in = shift.line.platform(:qhatu).queue.count(rider => rider.joined == shift.now)
   expect just_in == 60
+}
+
+test "following the suggestions cuts each morning's longest wait by over a third" (
+  morning: Morning,
+) {
+  var shift = Shift(morning)
+  while not shift.is_over() { shift.tick(copy shift.suggestion) }
+  expect shift.line == shift.advised
+  expect 3 * worst_wait(shift.line, shift.now) < 2 * worst_wait(shift.unreserved, shift.now)
 }
