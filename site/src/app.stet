@@ -1,6 +1,7 @@
 import widgets/tooltips
 import ./console
 import ./diagram/diagram { Diagram }
+import ./panels/chart { Chart }
 import ./panels/conditions { Conditions }
 import ./panels/controls { Controls }
 import ./panels/pattern_editor { PatternEditor }
@@ -23,6 +24,7 @@ view Page() {
       <Conditions/>
     </div>
     <div class="panels">
+      <Chart morning={console.shift.morning} history={console.shift.history}/>
       <Scoreboard shift={console.shift}/>
     </div>
     <tooltips.Tooltips/>

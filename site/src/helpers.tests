@@ -16,3 +16,11 @@ pub fn run_until(tab: BrowserTab, time: Str) {
   while text_of(tab, ".clock") < time { wait(250ms) }
   if tab.is_visible("Pause") { tab.click("Pause") }
 }
+
+// Reads a wait such as "12m 05s" or "40s".
+pub fn seconds_in(text: Str) -> Int {
+  text.split(' ').list().sum(part => {
+    number = part[..part.size - 1].to_int() else panic("that isn't a wait")
+    if part.ends_with("m") { number * 60 } else { number }
+  })
+}

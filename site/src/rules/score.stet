@@ -6,3 +6,18 @@ import ./stations { origins }
 pub fn worst_wait(line: Line, now: Int) -> Int {
   origins.map(station => line.platform(station).worst_wait(now)).max() else 0
 }
+
+// The longest wait at each origin at one moment, and the longest on the line that reserves nothing.
+pub data Sample { time: Int, waits: List<Int>, unreserved: Int }
+
+pub fn sample(line: Line, unreserved: Line, now: Int) -> Sample {
+  Sample {
+    time: now,
+    waits: waits_on(line, now),
+    unreserved: waits_on(unreserved, now).max() else 0,
+  }
+}
+
+fn waits_on(line: Line, now: Int) -> List<Int> {
+  origins.map(station => line.platform(station).longest_wait(now))
+}

@@ -8,11 +8,13 @@ import ./line { Line }
 import ./mornings { Morning }
 import ./pattern { Pattern, all_open }
 import ./rope { Wind }
+import ./score { Sample, sample }
 import ./stations { Origin }
 
 // The line opens early enough for its first cabins to reach the bottom before the shift begins.
 const warm_up = 5 * minute
 
+const sample_gap = 30
 const gust_length = 2 * minute
 pub const extra_crowd = 80
 
@@ -28,6 +30,7 @@ pub type Shift {
   advised_pattern: Pattern = all_open,
   // This is renewed once a minute, so that it holds still long enough to be read.
   pub readonly suggestion: Pattern = all_open,
+  pub readonly history: List<Sample> = [],
   demand: Demand,
   gust_until: Int = 0,
 }
@@ -55,7 +58,10 @@ pub fn Shift.tick(edit self, pattern: Pattern) {
   @line.run(@now, wind, pattern)
   @unreserved.run(@now, wind, all_open)
   @advised.run(@now, wind, @advised_pattern)
-  if @now >= rush_start and @now % minute == 0 { @renew_suggestion() }
+
+  if @now < rush_start { return }
+  if @now % minute == 0 { @renew_suggestion() }
+  if @now % sample_gap == 0 { @history.push(sample(@line, @unreserved, @now)) }
 }
 
 pub fn Shift.cause(edit self, trouble: Trouble) {

@@ -1,0 +1,15 @@
+.plot { overflow-x: auto }
+svg { display: block; width: 100%; min-width: 36rem }
+text { fill: var(--muted-foreground); font-size: 12px; text-anchor: middle }
+.minutes { text-anchor: end }
+.rule { stroke: var(--border) }
+.wind rect { fill: #7fa8ff; opacity: 0.13 }
+.transfer text, .transfer path { fill: var(--station) }
+
+polyline { fill: none; stroke: var(--station); stroke-width: 2; stroke-linejoin: round }
+.unreserved { --station: var(--muted-foreground); stroke-dasharray: 3 4 }
+
+.legend { display: flex; flex-wrap: wrap; gap: 0.25rem 1rem; margin: 0; padding: 0; font-size: 0.8rem }
+.legend li { display: flex; gap: 0.4rem; align-items: center; margin: 0 }
+.legend li::before { content: ""; width: 1rem; border-top: 3px solid var(--station) }
+.legend .unreserved::before { border-top-style: dotted }
