@@ -1,3 +1,4 @@
+import widgets/dialog
 import widgets/tooltips
 import ./console
 import ./diagram/diagram { Diagram }
@@ -27,6 +28,7 @@ view Page() {
       <Chart morning={console.shift.morning} history={console.shift.history}/>
       <Scoreboard shift={console.shift}/>
     </div>
+    <dialog.ConfirmDialog/>
     <tooltips.Tooltips/>
   </main>
 }

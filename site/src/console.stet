@@ -1,4 +1,5 @@
 // What the page knows, and everything that the controller can do to it.
+import ./rules/mornings { Morning }
 import ./rules/pattern { all_open }
 import ./rules/shift { Shift, Trouble }
 
@@ -19,6 +20,14 @@ pub var part_second = 0.0
 pub fn set_pace(chosen: Int) { @pace = chosen }
 
 pub fn toggle_running() { @is_running = not @is_running and not @shift.is_over() }
+
+pub fn pause() { @is_running = false }
+
+pub fn begin(morning: Morning) {
+  @shift = Shift(morning)
+  @part_second = 0.0
+  pause()
+}
 
 pub fn cause(trouble: Trouble) { @shift.cause(trouble) }
 

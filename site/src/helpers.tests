@@ -12,9 +12,16 @@ pub fn text_of(tab: BrowserTab, selector: Str) -> Text { tab.texts(css(selector)
 
 // Runs the line until the clock shows this time, and pauses it there.
 pub fn run_until(tab: BrowserTab, time: Str) {
+  minutes = minutes_in(time) - minutes_in(text_of(tab, ".clock"))
   tab.click(css(".run"))
-  while text_of(tab, ".clock") < time { wait(250ms) }
+  wait(1s * minutes)
+  expect text_of(tab, ".clock") == time
   if tab.is_visible("Pause") { tab.click("Pause") }
+}
+
+fn minutes_in(time: Str) -> Int {
+  digits = time.replace(":", "").to_int() else panic("that isn't a time")
+  digits / 100 * 60 + digits % 100
 }
 
 // Reads a wait such as "12m 05s" or "40s".

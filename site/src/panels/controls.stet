@@ -2,9 +2,11 @@
 import icons { Icon }
 import ../console
 import ../rules/clock { time_text }
+import ./morning_picker { MorningPicker }
 
 pub view Controls() {
   <div class="row">
+    <MorningPicker/>
     <time class="clock">{time_text(console.shift.now)}</time>
     <button
       class="primary run"

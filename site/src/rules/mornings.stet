@@ -3,11 +3,11 @@ import ./clock { minute, rush_start }
 import ./rope { Wind }
 
 // `demand` scales the number of riders who walk in from the street.
-pub table Morning | label: Str            | demand: F64 {
-  ordinary        | "An ordinary Tuesday" | 1.0
-  windy           | "August winds"        | 0.92
-  market          | "Market day"          | 0.96
-  worst           | "Everything at once"  | 1.0
+pub table Morning | label: Str            | demand: F64 | outlook: Str {
+  ordinary        | "An ordinary Tuesday" | 1.0         | "A little wind, and two crowds"
+  windy           | "August winds"        | 0.92        | "Fewer riders, but a slow rope"
+  market          | "Market day"          | 0.96        | "A crowd at Qhatu every ten minutes"
+  worst           | "Everything at once"  | 1.0         | "A gale and big crowds"
 }
 
 pub data WindSpell { from: Int, until: Int, wind: Wind }

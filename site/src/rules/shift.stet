@@ -31,6 +31,7 @@ pub type Shift {
   // This is renewed once a minute, so that it holds still long enough to be read.
   pub readonly suggestion: Pattern = all_open,
   pub readonly history: List<Sample> = [],
+  pub readonly has_added_trouble: Bool = false,
   demand: Demand,
   gust_until: Int = 0,
 }
@@ -72,6 +73,7 @@ pub fn Shift.cause(edit self, trouble: Trouble) {
     :wheelchair(from) => @enter(Rider { from, to: :centro, joined: @now, uses_wheelchair: true })
   }
 
+  @has_added_trouble = true
   @renew_suggestion()
 }
 

@@ -1,0 +1,55 @@
+// Choosing a morning, and starting one again.
+import icons { Icon }
+import widgets/dialog
+import widgets/menus
+import ../console
+import ../rules/clock { time_text }
+import ../rules/mornings { Morning }
+
+pub view MorningPicker() {
+  current = console.shift.morning
+
+  <menus.Select class="morning" popup_label="Mornings">
+    view label() { {current.label} }
+    for morning in Morning.all {
+      <menus.Option
+        selected={morning == current}
+        aria-label={morning.label}
+        on.click={if morning != current { ask_to_begin(morning) }}
+      >
+        <span class="choice">
+          {morning.label}
+          <small class="muted">{morning.outlook}</small>
+        </span>
+      </menus.Option>
+    }
+  </menus.Select>
+  <button
+    class="icon"
+    aria-label="Start over"
+    data-tip="Start over"
+    disabled={not console.shift.has_begun() and not console.shift.has_added_trouble}
+    on.click={ask_to_begin(current)}
+  >
+    <Icon name={icons.rotate_ccw}/>
+  </button>
+}
+
+pub action ask_to_begin(morning: Morning) {
+  skip if running
+
+  console.pause()
+  if console.shift.has_begun() and not console.shift.is_over() {
+    detail = "You've got as far as {time_text(console.shift.now)}. Your pattern will be kept."
+    if not await dialog.confirm(
+      "Leave this morning?",
+      detail: detail,
+      accept: "Leave",
+      decline: "Stay",
+    ) {
+      return
+    }
+  }
+
+  console.begin(morning)
+}
