@@ -6,6 +6,7 @@ import ./panels/chart { Chart }
 import ./panels/conditions { Conditions }
 import ./panels/controls { Controls }
 import ./panels/pattern_editor { PatternEditor }
+import ./panels/report { Report }
 import ./panels/scoreboard { Scoreboard }
 import ./panels/suggestion { Suggestion }
 
@@ -28,6 +29,13 @@ view Page() {
       <Chart morning={console.shift.morning} history={console.shift.history}/>
       <Scoreboard shift={console.shift}/>
     </div>
+    if console.shows_report {
+      <Report
+        shift={console.shift}
+        on.close={console.show_report(false)}
+        on.begin={console.begin(value)}
+      />
+    }
     <dialog.ConfirmDialog/>
     <tooltips.Tooltips/>
   </main>

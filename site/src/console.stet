@@ -9,6 +9,7 @@ pub const paces = [5, 20, 60]
 pub var shift = Shift(:ordinary)
 pub var pace = 20
 pub var is_running = false
+pub var shows_report = false
 
 var own_pattern = all_open
 pub var is_following = false
@@ -23,9 +24,12 @@ pub fn toggle_running() { @is_running = not @is_running and not @shift.is_over()
 
 pub fn pause() { @is_running = false }
 
+pub fn show_report(is_shown: Bool) { @shows_report = is_shown }
+
 pub fn begin(morning: Morning) {
   @shift = Shift(morning)
   @part_second = 0.0
+  @shows_report = false
   pause()
 }
 
@@ -79,5 +83,10 @@ fn advance(seconds: F64) {
     @shift.tick(@pattern)
   }
 
-  if @shift.is_over() { @is_running = false }
+  if @shift.is_over() { finish() }
+}
+
+fn finish() {
+  pause()
+  @shows_report = true
 }

@@ -8,20 +8,7 @@ pub view Controls() {
   <div class="row">
     <MorningPicker/>
     <time class="clock">{time_text(console.shift.now)}</time>
-    <button
-      class="primary run"
-      disabled={console.shift.is_over()}
-      on.click={console.toggle_running()}
-    >
-      <Icon name={if console.is_running { icons.pause } else { icons.play }}/>
-      if console.is_running {
-        "Pause"
-      } else if console.shift.has_begun() {
-        "Resume"
-      } else {
-        "Start the rush"
-      }
-    </button>
+    <RunButton/>
     <div class="segmented" role="group" aria-label="Pace">
       for pace in console.paces {
         <button aria-pressed={pace == console.pace} on.click={console.set_pace(pace)}>
@@ -30,4 +17,21 @@ pub view Controls() {
       }
     </div>
   </div>
+}
+
+view RunButton() {
+  if console.shift.is_over() {
+    <button class="primary run" on.click={console.show_report(true)}>"See the report"</button>
+  } else {
+    <button class="primary run" on.click={console.toggle_running()}>
+      <Icon name={if console.is_running { icons.pause } else { icons.play }}/>
+      {run_label(console.is_running, console.shift.has_begun())}
+    </button>
+  }
+}
+
+table run_label(is_running: Bool, has_begun: Bool) -> Str {
+  true  | _     => "Pause"
+  false | true  => "Resume"
+  false | false => "Start the rush"
 }

@@ -44,6 +44,12 @@ pub fn Platform.worst_wait(self, now: Int) -> Int { max(@longest_past_wait, @lon
 // All of the morning's waits added up, whether or not they're over.
 pub fn Platform.total_wait(self, now: Int) -> Int { @past_waits + total_wait(@queue, now) }
 
+pub fn Platform.riders(self) -> Int { @boarded + @queue.size }
+
+pub fn Platform.average_wait(self, now: Int) -> Int {
+  if @riders() == 0 { 0 } else { @total_wait(now) / @riders() }
+}
+
 fn total_wait(riders: [Rider], now: Int) -> Int { riders.sum(rider => now - rider.joined) }
 
 fn longest_wait(riders: [Rider], now: Int) -> Int {

@@ -1,0 +1,78 @@
+// How the morning went, shown when it's over.
+import fields
+import extra/data_table
+import widgets/dialog
+import ../rules/clock { wait_text }
+import ../rules/mornings { Morning }
+import ../rules/score { worst_wait }
+import ../rules/shift { Shift }
+import ../rules/stations { Station, origins }
+
+data Row { station: Station, riders: Int, average: Int, longest: Int, unreserved: Int }
+Row is fields.Fields
+
+pub view Report(shift: Shift, on.close, on.begin: Morning) {
+  own = worst_wait(shift.line, shift.now)
+  next = Morning.all[(Int(shift.morning) + 1) % Morning.all.size]
+
+  <dialog.Dialog class="report" aria-label="Report" on.close={on.close()}>
+    <div class="stack">
+      <hgroup>
+        <p>"{shift.morning.label}: the rush is over"</p>
+        <h2>"The longest wait was {wait_text(own)}"</h2>
+      </hgroup>
+      <p class="verdict">
+        "That's {compared(own, worst_wait(shift.unreserved, shift.now))} with no empty cabins, "
+        "and {compared(own, worst_wait(shift.advised, shift.now))} on autopilot."
+      </p>
+      <StationTable rows={origins.map(station => row_for(shift, station))}/>
+      <small class="muted left">
+        "Riders still waiting at 08:00: {shift.line.waiting().with_commas()}. Their waits so far are counted."
+      </small>
+      <footer class="row">
+        <button class="ghost" autofocus on.click={on.close()}>"Look at the line"</button>
+        <button on.click={on.begin(next)}>"Next: {next.label}"</button>
+        <button class="primary" on.click={on.begin(shift.morning)}>"Try again"</button>
+      </footer>
+    </div>
+  </dialog.Dialog>
+}
+
+view StationTable(rows: List<Row>) {
+  live columns = [
+    data_table.column("station", "Station"),
+    data_table.column("riders", "Riders", numeric: true),
+    data_table.column("average", "Average wait", numeric: true),
+    data_table.column("longest", "Longest", numeric: true),
+    data_table.column("unreserved", "Longest with no empties", numeric: true),
+  ]
+  live table = data_table.table(rows, row => row.station.name, @columns)
+
+  <data_table.Table table={@table} label="Waits at each station">
+    view cell(row, field) {
+      match field {
+        "station" => <strong class="for-{row.station.name}">{row.station.label}</strong>
+        "riders" => "{row.riders.with_commas()}"
+        "average" => "{wait_text(row.average)}"
+        "longest" => "{wait_text(row.longest)}"
+        else => "{wait_text(row.unreserved)}"
+      }
+    }
+  </data_table.Table>
+}
+
+fn row_for(shift: Shift, station: Station) -> Row {
+  platform = shift.line.platform(station)
+  Row {
+    station,
+    riders: platform.riders(),
+    average: platform.average_wait(shift.now),
+    longest: platform.worst_wait(shift.now),
+    unreserved: shift.unreserved.platform(station).worst_wait(shift.now),
+  }
+}
+
+fn compared(own: Int, other: Int) -> Text {
+  if own == other { return "the same as" }
+  "{wait_text((own - other).abs())} {if own < other { "shorter" } else { "longer" }} than"
+}

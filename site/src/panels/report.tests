@@ -1,0 +1,43 @@
+import test_tabs { css, role, wait }
+import ../helpers { open_console, run_until, text_of }
+import ../rules/pattern { Pattern }
+
+with test_tabs
+
+expect compared(100, 175) == "1m 15s shorter than" and compared(101, 100) == "1s longer than"
+expect compared(100, 100) == "the same as"
+
+test "the report gives the morning's figures, and leads on to the next" {
+  set_time_limit(120s)
+  tab = open_console()
+  tab.click("Cabin 1: Open")
+  run_until(tab, "08:00")
+
+  var same = Shift(:ordinary), plan = Pattern(List.filled(8, origins[0]))
+  plan.cycle(0)
+  while not same.is_over() { same.tick(plan) }
+  own = origins.map(it => same.line.platform(it).worst_wait(same.now)).max() else 0
+  expect text_of(tab, ".report h2") == "The longest wait was {wait_text(own)}"
+  expect text_of(tab, ".verdict")
+    == "That's {compared(own, 2026)} with no empty cabins, and {compared(own, 1008)} on autopilot."
+  expect text_of(tab, ".left").contains(": {same.line.waiting()}.")
+
+  mirador = same.line.platform(:mirador)
+  riders = mirador.boarded + mirador.queue.size
+  expect tab.texts(css(".report tbody tr:has(.for-mirador) > *")) == [
+    "Mirador",
+    "{riders}",
+    wait_text(mirador.total_wait(same.now) / riders),
+    wait_text(mirador.worst_wait(same.now)),
+    "32m 57s",
+  ]
+
+  tab.press("escape")
+  wait(3s)
+  expect not tab.is_visible(role(:dialog)) and text_of(tab, ".clock") == "08:00"
+  expect tab.is_disabled("Crowd") and tab.is_disabled("Gust") and tab.is_disabled("Wheelchair")
+  tab.click("See the report")
+  tab.click("Next: August winds")
+  expect text_of(tab, ".morning") == "August winds" and tab.is_visible("Start the rush")
+  expect not tab.is_visible(role(:dialog))
+}
