@@ -1,4 +1,5 @@
 // What the page knows, and everything that the controller can do to it.
+import ./bests
 import ./rules/mornings { Morning }
 import ./rules/pattern { all_open }
 import ./rules/shift { Shift, Trouble }
@@ -88,5 +89,6 @@ fn advance(seconds: F64) {
 
 fn finish() {
   pause()
+  bests.record(@shift)
   @shows_report = true
 }

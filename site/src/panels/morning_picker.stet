@@ -2,8 +2,9 @@
 import icons { Icon }
 import widgets/dialog
 import widgets/menus
+import ../bests
 import ../console
-import ../rules/clock { time_text }
+import ../rules/clock { time_text, wait_text }
 import ../rules/mornings { Morning }
 
 pub view MorningPicker() {
@@ -20,6 +21,7 @@ pub view MorningPicker() {
         <span class="choice">
           {morning.label}
           <small class="muted">{morning.outlook}</small>
+          <Best morning={morning}/>
         </span>
       </menus.Option>
     }
@@ -33,6 +35,12 @@ pub view MorningPicker() {
   >
     <Icon name={icons.rotate_ccw}/>
   </button>
+}
+
+pub view Best(morning: Morning) {
+  if bests.best_for(morning) is some(wait) {
+    <small class="best success">"Your best: {wait_text(wait)}"</small>
+  }
 }
 
 pub action ask_to_begin(morning: Morning) {

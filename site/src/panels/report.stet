@@ -7,6 +7,7 @@ import ../rules/mornings { Morning }
 import ../rules/score { worst_wait }
 import ../rules/shift { Shift }
 import ../rules/stations { Station, origins }
+import ./morning_picker { Best }
 
 data Row { station: Station, riders: Int, average: Int, longest: Int, unreserved: Int }
 Row is fields.Fields
@@ -20,6 +21,7 @@ pub view Report(shift: Shift, on.close, on.begin: Morning) {
       <hgroup>
         <p>"{shift.morning.label}: the rush is over"</p>
         <h2>"The longest wait was {wait_text(own)}"</h2>
+        <Best morning={shift.morning}/>
       </hgroup>
       <p class="verdict">
         "That's {compared(own, worst_wait(shift.unreserved, shift.now))} with no empty cabins, "
@@ -29,6 +31,11 @@ pub view Report(shift: Shift, on.close, on.begin: Morning) {
       <small class="muted left">
         "Riders still waiting at 08:00: {shift.line.waiting().with_commas()}. Their waits so far are counted."
       </small>
+      if shift.has_added_trouble {
+        <small class="muted">
+          "You added trouble, so this morning doesn't count toward your best."
+        </small>
+      }
       <footer class="row">
         <button class="ghost" autofocus on.click={on.close()}>"Look at the line"</button>
         <button on.click={on.begin(next)}>"Next: {next.label}"</button>

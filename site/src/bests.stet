@@ -1,0 +1,22 @@
+// The controller's best result on each morning, which this browser keeps.
+import json { Json }
+import storage
+import ./rules/mornings { Morning }
+import ./rules/score { worst_wait }
+import ./rules/shift { Shift }
+
+// A morning's longest wait in seconds, by the morning's name.
+data Bests { waits: Map<Text, Size> = Map() }
+Bests is Json
+
+live saved = storage.slot("bests", Bests {})
+
+pub fn best_for(morning: Morning) -> Size? { @saved.value.waits.get(morning.name) }
+
+pub fn record(shift: Shift) {
+  // Added trouble makes it a different morning, so its result can't be compared.
+  if shift.has_added_trouble { return }
+  name = Text(shift.morning.name)
+  wait = worst_wait(shift.line, shift.now)
+  @saved.change(it => it.waits[name] = min(wait, it.waits.get(name) else wait))
+}
