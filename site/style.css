@@ -13,6 +13,7 @@
 
 .console { display: grid; grid-template-columns: minmax(0, 1fr); gap: 0.75rem; max-width: 88rem; margin-inline: auto; padding: 0.75rem 1rem 2rem }
 .console > header { display: flex; flex-wrap: wrap; gap: 0.75rem; align-items: center; justify-content: space-between }
+.title { display: flex; gap: 0.75rem; align-items: center }
 h1 { font-size: 1.25rem }
 h2 { font-size: 1rem }
 

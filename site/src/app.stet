@@ -1,24 +1,29 @@
+import icons { Icon }
 import widgets/dialog
+import widgets/shortcuts
 import widgets/tooltips
+import ./commands { Action, commands }
 import ./console
 import ./diagram/diagram { Diagram }
 import ./panels/chart { Chart }
 import ./panels/conditions { Conditions }
 import ./panels/controls { Controls }
+import ./panels/help { Help }
 import ./panels/pattern_editor { PatternEditor }
 import ./panels/report { Report }
 import ./panels/scoreboard { Scoreboard }
 import ./panels/suggestion { Suggestion }
 
+var shows_help = false
+
 view Page() {
-  <main class="console dark">
-    <header>
-      <hgroup>
-        <h1>"Empty Cabins for Midway Stations"</h1>
-        <p>"Cabins fill at the top. Send some out empty, and keep the longest wait short."</p>
-      </hgroup>
-      <Controls/>
-    </header>
+  var keys = shortcuts.Listener()
+
+  <main
+    class="console dark"
+    on.keydown={if @keys.press(event, commands) is some(chosen) { perform(chosen) }}
+  >
+    <Header/>
     <Diagram shift={console.shift} part_second={console.part_second}/>
     <div class="panels">
       <PatternEditor/>
@@ -36,7 +41,41 @@ view Page() {
         on.begin={console.begin(value)}
       />
     }
+    if @shows_help { <Help on.close={@shows_help = false}/> }
     <dialog.ConfirmDialog/>
     <tooltips.Tooltips/>
   </main>
+}
+
+view Header() {
+  <header>
+    <div class="title">
+      <hgroup>
+        <h1>"Empty Cabins for Midway Stations"</h1>
+        <p>"Cabins fill at the top. Send some out empty, and keep the longest wait short."</p>
+      </hgroup>
+      <button
+        class="icon ghost"
+        aria-label="Help"
+        data-tip="How it works"
+        on.click={perform(:help)}
+      >
+        <Icon name={icons.circle_question_mark}/>
+      </button>
+    </div>
+    <Controls/>
+  </header>
+}
+
+fn perform(chosen: Action) {
+  match chosen {
+    :run => console.toggle_running()
+    :take_suggestion => console.take_suggestion()
+    :autopilot => console.set_following(not console.is_following)
+    :open_all => console.open_all()
+    :help => {
+      console.pause()
+      @shows_help = true
+    }
+  }
 }

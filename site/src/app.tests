@@ -45,3 +45,31 @@ test "the diagram shows each cabin's load, and each station's queue and longest 
   expect tab.texts(css(".going-down text")) == loads and loads.size == 24
   expect tab.count(css(".cabin circle")) == same.line.riding()
 }
+
+test "the keys run the line and set the pattern" {
+  tab = open_console()
+  tab.click("Crowd")
+  tab.press("s")
+  expect text_of(tab, ".pattern .summary") == "Reserves 3 in every 10: 3 for Qhatu."
+  tab.press("a")
+  expect tab.is_checked("Autopilot")
+  tab.press("o")
+  expect not tab.is_checked("Autopilot") and tab.is_disabled("Open all")
+  tab.press("p")
+  expect tab.is_visible("Pause")
+}
+
+test "reading the help pauses the line, and keys do nothing behind it" {
+  tab = open_console()
+  tab.click("Start the rush")
+  tab.press("?")
+  tab.press("p")
+  wait(5s)
+  tab.click("Back to the line")
+  expect text_of(tab, ".clock") == "07:00"
+}
+
+test "the page survives random use" {
+  set_time_limit(120s)
+  open_console().run_random_steps(80)
+}

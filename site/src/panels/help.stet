@@ -1,0 +1,33 @@
+import widgets/dialog
+import widgets/shortcuts
+import ../commands { commands }
+import ./pattern_editor { CabinIcon }
+
+pub view Help(on.close) {
+  <dialog.Dialog class="help" aria-label="How it works" on.close={on.close()}>
+    <div class="stack">
+      <h2 tabindex="-1" autofocus>"You run the Kantuta line from 07:00 to 08:00"</h2>
+      <p>
+        "In calm weather, a cabin with ten seats leaves Alto Wayra every 12 seconds. At the peak "
+        "they all fill there, and glide past everyone below. Empty cabins add no seats, but they "
+        "share out the waiting."
+      </p>
+      <div class="key">
+        <CabinIcon station={:wayra}/>
+        <p><strong>"An open cabin"</strong>" takes the first in line, wherever it has room."</p>
+        <CabinIcon station={:qhatu}/>
+        <p>
+          <strong>"A reserved cabin"</strong>
+          " takes only riders who'll be out by its station, so all ten seats are free there."
+        </p>
+      </div>
+      <p>
+        "Your pattern repeats, and its underlined cabin leaves next. Each dot is a rider, in the "
+        "color of their stop. A cabin takes over three minutes to reach Gradas, so watch the "
+        "forecast and send it early. The autopilot sees only the queues, and you can beat it."
+      </p>
+      <shortcuts.Sheet class="wide-only" commands={commands}/>
+      <button class="primary" on.click={on.close()}>"Back to the line"</button>
+    </div>
+  </dialog.Dialog>
+}
