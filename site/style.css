@@ -18,6 +18,7 @@ h1 { font-size: 1.25rem }
 h2 { font-size: 1rem }
 
 .panels { display: flex; flex-wrap: wrap; gap: 0.75rem }
-.panels > .card { --gap: 0.6rem; flex: 1 1 19rem; min-width: 0; padding: 0.75rem 1rem; align-content: start }
+.panels > .card { --gap: 0.6rem; flex: 1 1 18rem; min-width: 0; padding: 0.75rem 1rem; align-content: start }
 .panels > .card:first-child { flex-basis: 35.5rem }
-.panels header { min-height: 1.75rem }
+.panels > .card.conditions { flex-basis: 22rem }
+.panels header { min-height: 1.75rem; margin: 0; row-gap: 0.25rem }

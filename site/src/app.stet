@@ -13,6 +13,7 @@ import ./panels/pattern_editor { PatternEditor }
 import ./panels/report { Report }
 import ./panels/scoreboard { Scoreboard }
 import ./panels/suggestion { Suggestion }
+import ./panels/waits { Waits }
 
 var shows_help = false
 
@@ -25,6 +26,7 @@ view Page() {
   >
     <Header/>
     <Diagram shift={console.shift} part_second={console.part_second}/>
+    <Waits line={console.shift.line} now={console.shift.now}/>
     <div class="panels">
       <PatternEditor/>
       <Suggestion/>

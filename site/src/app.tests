@@ -73,3 +73,27 @@ test "the page survives random use" {
   set_time_limit(120s)
   open_console().run_random_steps(80)
 }
+
+test "the page fits a phone, and repeats the signs' figures below the diagram" {
+  set_time_limit(120s)
+  tab = open_console()
+  tab.resize(360, 740)
+  run_until(tab, "07:06")
+  expect not tab.overflows_horizontally(css("html"))
+  expect tab.bounding_box(css(".waits")).width > 300.0
+  expect tab.texts(css(".waits strong")) == tab.texts(css(".station .figure"))[..4]
+  expect tab.texts(css(".waits small")) == tab.texts(css(".station .count"))[..4]
+}
+
+test "the picture starts by filling its frame from the top station, on any screen" {
+  set_time_limit(120s)
+  tab = open_console()
+  for width in [360, 800, 1280] {
+    tab.resize(width, 740)
+    tab.reload()
+    frame = tab.bounding_box(css(".diagram"))
+    picture = tab.bounding_box(css(".diagram svg[role=img]"))
+    expect (picture.x - frame.x).abs() < 1.0
+    expect picture.width > frame.width - 1.0 and picture.height > frame.height - 1.0
+  }
+}

@@ -1,5 +1,4 @@
-.plot { overflow-x: auto }
-svg { display: block; width: 100%; min-width: 36rem }
+svg { display: block; width: 100% }
 text { fill: var(--muted-foreground); font-size: 12px; text-anchor: middle }
 .minutes { text-anchor: end }
 .rule { stroke: var(--border) }
@@ -13,3 +12,12 @@ polyline { fill: none; stroke: var(--station); stroke-width: 2; stroke-linejoin:
 .legend li { display: flex; gap: 0.4rem; align-items: center; margin: 0 }
 .legend li::before { content: ""; width: 1rem; border-top: 3px solid var(--station) }
 .legend .unreserved::before { border-top-style: dotted }
+
+/* On a phone the chart is less than half size, so it has fewer labels, in larger type. */
+@media (width < 36rem) {
+  svg { padding-inline: 1rem 0.25rem; overflow: visible }
+  text { font-size: 22px }
+  .time { translate: 0 14px }
+  polyline { stroke-width: 3.5 }
+  .wind text, tspan { display: none }
+}

@@ -14,19 +14,14 @@ pub view Chart(morning: Morning, history: [Sample]) {
 
   <section class="card stack chart">
     <header class="row"><h2>"Longest wait at each station"</h2></header>
-    <div class="plot">
-      <svg viewBox="0 0 790 212" role="img" aria-label="Each station's longest wait since 07:00">
-        <Forecast morning={morning}/>
-        <Axes ceiling={ceiling}/>
-        <polyline class="unreserved" points={points(history, ceiling, it => it.unreserved)}/>
-        for at, station in origins key at {
-          <polyline
-            class="for-{station.name}"
-            points={points(history, ceiling, it => it.waits[at])}
-          />
-        }
-      </svg>
-    </div>
+    <svg viewBox="0 0 790 212" role="img" aria-label="Each station's longest wait since 07:00">
+      <Forecast morning={morning}/>
+      <Axes ceiling={ceiling}/>
+      <polyline class="unreserved" points={points(history, ceiling, it => it.unreserved)}/>
+      for at, station in origins key at {
+        <polyline class="for-{station.name}" points={points(history, ceiling, it => it.waits[at])}/>
+      }
+    </svg>
     <ul class="legend">
       for station in origins { <li class="for-{station.name}">{station.label}</li> }
       <li class="unreserved">"Worst station with no empty cabins"</li>
@@ -44,7 +39,7 @@ view Forecast(morning: Morning) {
   }
   for crowd in morning.crowds() key crowd.time {
     <g class="transfer for-qhatu" transform="translate({x_of(crowd.time)} 0)">
-      <text y="11">"+{crowd.riders} riders"</text>
+      <text y="11">"+{crowd.riders}"<tspan>" riders"</tspan></text>
       <path d="M-4 15h8l-4 6z"/>
     </g>
   }
@@ -57,7 +52,7 @@ view Axes(ceiling: Int) {
     <text class="minutes" x={left - 6} y={y + 4}>"{ceiling * step / 4 / minute} min"</text>
   }
   for time in rush_start..=rush_end by 10 * minute {
-    <text x={x_of(time)} y={bottom + 18}>{time_text(time)}</text>
+    <text class="time" x={x_of(time)} y={bottom + 18}>{time_text(time)}</text>
   }
 }
 

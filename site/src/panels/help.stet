@@ -23,8 +23,8 @@ pub view Help(on.close) {
       </div>
       <p>
         "Your pattern repeats, and its underlined cabin leaves next. Each dot is a rider, in the "
-        "color of their stop. A cabin takes over three minutes to reach Gradas, so watch the "
-        "forecast and send it early. The autopilot sees only the queues, and you can beat it."
+        "color of their stop. A cabin takes over two minutes to reach Qhatu, so watch the "
+        "forecast and send it early. The autopilot sees only the queues, so that gives you an edge."
       </p>
       <shortcuts.Sheet class="wide-only" commands={commands}/>
       <button class="primary" on.click={on.close()}>"Back to the line"</button>

@@ -1,5 +1,5 @@
-.cabins { display: flex; flex-wrap: wrap; row-gap: 0.5rem }
-.cabins button { display: grid; gap: 0; justify-items: center; width: 2.75rem; padding: 0 0 0.25rem; border-radius: 0 }
+.cabins { display: grid; grid-template-columns: repeat(auto-fill, max(2.75rem, 8.33%)); row-gap: 0.5rem }
+.cabins button { display: grid; gap: 0; justify-items: center; padding: 0 0 0.25rem; border-radius: 0 }
 .cabins button:hover { filter: brightness(1.15) }
 .cabins small { color: var(--muted-foreground); font-size: 0.7rem }
 
