@@ -20,9 +20,11 @@ test "the diagram shows the wind, and counts down a pause" {
   expect tab.count(css(".streak")) > 0
   tab.click("Wheelchair")
   tab.click("At Alto Wayra")
+  expect tab.count(css(".for-wayra .wheelchair")) == 1
   tab.click("Start the rush")
 
   // This is 30 seconds on the line. The next cabin is 30 meters off, which takes 15 in a gale.
   wait(0.5s)
   expect text_of(tab, ".pause") == "Boarding at Alto Wayra. All stop for 15s."
+  expect tab.count(css(".wheelchair")) == 0
 }

@@ -10,3 +10,5 @@
 .count { fill: #1a1430; font-size: 13px; font-weight: 700; text-anchor: middle }
 .pen { fill: #17122b; opacity: 0.92 }
 .riders { stroke: var(--station); stroke-width: 4.4; stroke-linecap: round }
+.wheelchair { color: white; font-size: 16px }
+.wheelchair circle { fill: #1456d8 }

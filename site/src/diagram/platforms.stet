@@ -1,4 +1,5 @@
 // A station: its building, the sign on its roof and the queue below it.
+import icons { Icon }
 import ../rules/cabin { Rider }
 import ../rules/clock { minute, wait_text }
 import ../rules/line { Line }
@@ -28,6 +29,7 @@ pub view StationShape(station: Station, line: Line, now: Int) {
       </g>
       <Queue station={station} queue={platform.queue}/>
       <Deck label="{platform.queue.size.with_commas()} waiting"/>
+      if platform.wheelchairs() > 0 { <WheelchairBadge/> }
     }
   </g>
 }
@@ -49,6 +51,13 @@ view Sign(station: Station, caption: Str, figure: Str) {
 view Deck(label: Str) {
   <rect class="deck" x="-128" y="58" width="160" height="20" rx="4"/>
   <text class="count" x="-48" y="72.5">{label}</text>
+}
+
+view WheelchairBadge() {
+  <g class="wheelchair">
+    <circle cx="14" cy="68" r="12"/>
+    <svg x="6" y="60" width="16" height="16"><Icon name={icons.accessibility}/></svg>
+  </g>
 }
 
 // There's a dot for each rider, as far as the bottom of the picture.
