@@ -2,7 +2,7 @@
 import ./clock { minute }
 import ./line { Line }
 import ./pattern { Pattern, all_open }
-import ./stations { Origin, midway, origins }
+import ./stations { Origin, origins }
 
 const pattern_size = 10
 
@@ -22,18 +22,13 @@ pub fn suggest(line: Line, now: Int) -> Pattern {
 
   // Whoever has waited longest isn't forgotten because their queue is short.
   claim every station in origins {
-    if has_waited_longest(line, now, station) { result.cabins.has(station) }
+    wait = line.platform(station).longest_wait(now)
+    wait < patience
+      or any served in result.cabins { line.platform(served).longest_wait(now) >= wait }
   }
 
   cabins = share_out(line, now)
   if cabins.all(station => station == :wayra) { all_open } else { Pattern(spread(cabins)) }
-}
-
-spec fn has_waited_longest(line: Line, now: Int, station: Origin) -> Bool {
-  wait = line.platform(station).longest_wait(now)
-  wait >= patience and every other in origins {
-    other == station or line.platform(other).longest_wait(now) < wait
-  }
 }
 
 // Shares the cabins in proportion to need, as Sainte-Laguë's method shares seats in a parliament.
