@@ -19,11 +19,13 @@ test "a better result is kept after a reload" {
   expect text_of(tab, ".best") == "Your best: 33m 46s"
 }
 
-test "a worse result leaves the best alone" {
+test "a worse result leaves the best alone, and can be tried again" {
   set_time_limit(120s)
   tab = console_with_best(600)
   run_until(tab, "08:00")
   expect text_of(tab, ".best") == "Your best: 10m 00s"
+  tab.click("Try again")
+  expect text_of(tab, ".morning") == "An ordinary Tuesday" and text_of(tab, ".clock") == "07:00"
 }
 
 test "a morning with added trouble doesn't count" {

@@ -9,6 +9,7 @@ fn last_point(tab: BrowserTab, class: Str) -> Text {
 }
 
 test "each station's curve ends at the wait on its sign" {
+  set_time_limit(120s)
   tab = open_console()
   tab.click("Autopilot")
   run_until(tab, "07:30")
@@ -29,6 +30,7 @@ test "each station's curve ends at the wait on its sign" {
 test "the forecast is on the chart before the morning starts" {
   tab = open_console()
   expect text_of(tab, ".chart .transfer") == "+60 riders | +70 riders"
+  expect tab.attribute(css(".transfer", text: "+60 riders"), "transform") == "translate(192 0)"
   expect tab.attribute(css(".chart .wind rect"), "x") == "312"
   expect tab.attribute(css(".chart .wind rect"), "width") == "72"
 }

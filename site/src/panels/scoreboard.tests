@@ -1,5 +1,5 @@
 import test_tabs { css }
-import ../helpers { open_console, run_until, text_of }
+import ../helpers { open_console, run_until, seconds_in, text_of }
 
 with test_tabs
 
@@ -27,6 +27,8 @@ test "doing nothing scores as no empty cabins does, and the autopilot as the aut
   run_until(idle, "07:25")
   [own, advised, unreserved] = idle.texts(css(".scores dd")) else panic("there are three scores")
   expect own == unreserved and own != advised
+  bar = idle.attribute(css(".scores > :nth-child(2)"), "style") else ""
+  expect bar.contains(" {100 * seconds_in(advised) / seconds_in(own)}% ")
 
   following = open_console()
   following.click("Autopilot")

@@ -1,0 +1,28 @@
+import test_tabs { css }
+import ../helpers { open_console, run_until, seconds_in }
+
+with test_tabs
+
+test "a cabin is drawn where the rope has it, and a rider in the color of their stop" {
+  tab = open_console()
+  same = Shift(:ordinary)
+
+  // That's three quarters of the way from Gradas, at (882.5, 303.5), to Centro, at (1130, 343.5).
+  expect same.line.rope.position(0) == 1350
+  drawn = tab.attribute(css(".on-rope > :first-child"), "transform")
+  expect drawn == "translate(1068.1 333.5) scale(1.00)"
+
+  for stop in Station.all {
+    aboard = same.line.cabins.sum(cabin => cabin.riders.count(rider => rider.to == stop))
+    expect tab.count(css(".cabin circle.for-{stop.name}")) == aboard
+  }
+}
+
+test "a sign turns amber at ten minutes, and red at twenty" {
+  tab = open_console()
+  run_until(tab, "07:30")
+  for (urgency, from, until) in [("short", 0, 600), ("long", 600, 1200), ("dire", 1200, 3600)] {
+    waits = tab.texts(css(".{urgency} .figure")).map(it => seconds_in(it))
+    expect not waits.is_empty() and waits.all(wait => from <= wait < until)
+  }
+}
