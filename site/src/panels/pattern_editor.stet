@@ -1,7 +1,7 @@
 // The row of cabins in which the controller sets the pattern.
 import icons { Icon }
 import ../console
-import ../rules/pattern { Pattern, all_open }
+import ../rules/pattern { Pattern }
 import ../rules/stations { Station, midway }
 
 pub view PatternEditor() {

@@ -16,8 +16,6 @@ pub type Cabin { pub readonly riders: List<Rider> = [], pub readonly reserved_fo
 
 pub fn Cabin.new(reserved_for: Station? = none) -> Cabin { Cabin { reserved_for } }
 
-pub fn Cabin.is_full(self) -> Bool { @riders.size == seats }
-
 pub fn Cabin.admits(self, rider: Rider) -> Bool {
   if @reserved_for is some(station) { not station.is_above(rider.to) } else { true }
 }

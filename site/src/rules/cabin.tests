@@ -7,7 +7,7 @@ fn places(riders: [Rider]) -> List<Int> { riders.map(rider => rider.joined) }
 test "an open cabin takes the first ten in line" {
   var cabin = Cabin(), queue = queue_for(List.filled(12, Station.centro))
   expect places(cabin.board(edit queue)) == [0, 1, 2, 3, 4, 5, 6, 7, 8, 9]
-  expect places(queue) == [10, 11] and cabin.is_full()
+  expect places(queue) == [10, 11] and cabin.riders.size == 10
 }
 
 test "a reserved cabin takes only those who'll be out by its station, and is open from there" {
