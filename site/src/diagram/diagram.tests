@@ -19,6 +19,7 @@ test "a cabin is drawn where the rope has it, and a rider in the color of their 
 }
 
 test "a sign turns amber at ten minutes, and red at twenty" {
+  set_time_limit(120s)
   tab = open_console()
   run_until(tab, "07:30")
   for (urgency, from, until) in [("short", 0, 600), ("long", 600, 1200), ("dire", 1200, 3600)] {

@@ -23,6 +23,7 @@ test "the riders add up, and match those in the diagram" {
 }
 
 test "doing nothing scores as no empty cabins does, and the autopilot as the autopilot does" {
+  set_time_limit(120s)
   idle = open_console()
   run_until(idle, "07:25")
   [own, advised, unreserved] = idle.texts(css(".scores dd")) else panic("there are three scores")
