@@ -10,6 +10,10 @@ pub fn open_console() -> BrowserTab {
 
 pub fn text_of(tab: BrowserTab, selector: Str) -> Text { tab.texts(css(selector)).join(" | ") }
 
+pub fn cabin_places(tab: BrowserTab) -> List<Text?> {
+  List.filled_by(48, at => tab.attribute(css(".on-rope > :nth-child({at + 1})"), "transform"))
+}
+
 // Runs the line until the clock shows this time, and pauses it there.
 pub fn run_until(tab: BrowserTab, time: Str) {
   minutes = minutes_in(time) - minutes_in(text_of(tab, ".clock"))

@@ -1,5 +1,5 @@
-import test_tabs { css }
-import ../helpers { open_console, run_until, seconds_in }
+import test_tabs { css, wait }
+import ../helpers { cabin_places, open_console, run_until, seconds_in }
 
 with test_tabs
 
@@ -15,6 +15,30 @@ test "a cabin is drawn where the rope has it, and a rider in the color of their 
   for stop in Station.all {
     aboard = same.line.cabins.sum(cabin => cabin.riders.count(rider => rider.to == stop))
     expect tab.count(css(".cabin circle.for-{stop.name}")) == aboard
+  }
+}
+
+// Where 48 cabins belong if they're 60 m apart, and the first is this far round the loop.
+fn evenly_spaced(first: F64) -> List<Text?> {
+  List.filled_by(48, number => {
+    place = layout.cabin_placement((first + 60.0 * F64(number)) % 2880.0)
+    some("translate({place.grip.pair()}) scale({place.scale.to_fixed(2)})")
+  })
+}
+
+test "every cabin is drawn 60 m behind the next, between whole seconds too" {
+  (has_gust, speed) = each((false, 5.0), (true, 2.0))
+  tab = open_console()
+  expect cabin_places(tab) == evenly_spaced(1350.0)
+  if has_gust { tab.click("Gust") }
+  tab.click("5×")
+  tab.click("Start the rush")
+
+  // Each frame is a second and a quarter on the line. Even in a gale, these take a cabin through
+  // every station, and one past the end of the loop.
+  for frame in 1..=14 {
+    wait(250ms)
+    expect cabin_places(tab) == evenly_spaced(1350.0 + 1.25 * speed * F64(frame))
   }
 }
 

@@ -81,3 +81,15 @@ test "a cabin never jumps on its way round the loop" {
     expect (here.scale - next.scale).abs() < 0.02
   }
 }
+
+// The way down has 24 gaps across 990 units, and the way up has 22.
+test "equal distances on the rope are drawn equally wide, in order" {
+  for meter in 0..=1440 {
+    expect (cabin_placement(F64(meter)).grip.x - (140.0 + F64(meter) / 60.0 * 41.25)).abs() < 0.001
+  }
+
+  for meter in 0..=1320 {
+    place = cabin_placement(F64(1500 + meter))
+    expect (place.grip.x - (1130.0 - F64(meter) / 60.0 * 45.0)).abs() < 0.001
+  }
+}

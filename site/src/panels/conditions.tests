@@ -1,5 +1,5 @@
-import test_tabs { BrowserTab, css, wait }
-import ../helpers { open_console, run_until, text_of }
+import test_tabs { css, wait }
+import ../helpers { cabin_places, open_console, run_until, text_of }
 
 with test_tabs
 
@@ -34,10 +34,6 @@ test "a crowd joins the queue at Qhatu, and the suggestion answers at once" {
   tab.click("Crowd")
   expect text_of(tab, ".station.for-qhatu .count") == "80 waiting"
   expect text_of(tab, ".suggestion .summary") == "Reserves 3 in every 10: 3 for Qhatu."
-}
-
-fn cabin_places(tab: BrowserTab) -> List<Text?> {
-  List.filled_by(48, at => tab.attribute(css(".on-rope > :nth-child({at + 1})"), "transform"))
 }
 
 test "every cabin stops while a wheelchair boards, and then every one moves on" {
