@@ -16,7 +16,29 @@ pub type Cabin { pub readonly riders: List<Rider> = [], pub readonly reserved_fo
 
 pub fn Cabin.new(reserved_for: Station? = none) -> Cabin { Cabin { reserved_for } }
 
+// A reservation shuts out just those who would still be aboard at its station.
+pub spec fn allows(reserved_for: Station?, rider: Rider) -> Bool {
+  station = reserved_for else return true
+  rider.to.meters <= station.meters
+}
+
+// Those who get in are the first in line whom the reservation allows, and as many as will fit.
+pub spec fn first_in_line(queue: [Rider], reserved_for: Station?, room: Int) -> [Rider] {
+  allowed = queue.filter(rider => allows(reserved_for, rider))
+  allowed[..min(allowed.size, max(room, 0))]
+}
+
+// Everyone else stays, in the same order.
+pub spec fn passed_by(queue: [Rider], reserved_for: Station?, room: Int) -> [Rider] {
+  last = queue.last() else return []
+  ahead = queue[..queue.size - 1]
+  gets_in = allows(reserved_for, last) and ahead.count(rider => allows(reserved_for, rider)) < room
+  passed_by(ahead, reserved_for, room) + if gets_in { [] } else { [last] }
+}
+
 pub fn Cabin.admits(self, rider: Rider) -> Bool {
+  claim result == allows(@reserved_for, rider)
+
   if @reserved_for is some(station) { not station.is_above(rider.to) } else { true }
 }
 
@@ -35,11 +57,14 @@ pub fn Cabin.arrive(edit self, station: Station) -> Int {
 
 // Takes riders from the queue, and returns those who got in.
 pub fn Cabin.board(edit self, edit queue: List<Rider>) -> List<Rider> {
-  // They're the first in line of those whom the reservation allows, and as many as will fit.
-  spec allowed = old queue.filter(rider => @admits(rider))
-  claim result == allowed[..min(allowed.size, seats - old @riders.size)]
+  spec room = seats - old @riders.size
+  claim result == first_in_line(old queue, @reserved_for, room)
+  claim queue == passed_by(old queue, @reserved_for, room)
   claim @riders == old @riders + result and @reserved_for == old @reserved_for
   claim is_permutation(old queue, result + queue)
+
+  // Nobody watches a seat go by that they could have had.
+  claim @riders.size == 10 or every rider in queue { not allows(@reserved_for, rider) }
 
   var boarded = List<Rider>(), left_behind = List<Rider>()
   for rider in queue {

@@ -1,7 +1,7 @@
 // The whole line: the rope, its cabins and the platforms, moved on a second at a time.
 import ./cabin { Cabin, Rider }
 import ./pattern { Pattern }
-import ./platform { Platform }
+import ./platform { Platform, joined_by }
 import ./rope { Rope, Wind, cabin_count }
 import ./stations { Station, station_at }
 
@@ -61,6 +61,11 @@ pub fn Line.platform(self, station: Station) -> read Platform { @platforms[Int(s
 
 pub fn Line.enter(edit self, rider: Rider) {
   claim @entered == old @entered + 1 and @finished == old @finished
+  claim identical(self, Line { ..old self, platforms: @platforms, entered: @entered })
+  claim every station: Station {
+    queue = (old self).platform(station).queue
+    @platform(station).queue == if station == rider.from { joined_by(queue, rider) } else { queue }
+  }
 
   @platforms[Int(rider.from)].join(rider)
   @entered += 1

@@ -1,5 +1,5 @@
 // The queue at one station, and a record of how long its riders have waited. Times are in seconds.
-import ./cabin { Cabin, Rider }
+import ./cabin { Cabin, Rider, first_in_line, passed_by, seats }
 
 pub type Platform {
   pub readonly queue: List<Rider> = [],
@@ -8,11 +8,26 @@ pub type Platform {
   past_waits: Int = 0,
   longest_past_wait: Int = 0,
 }
+  claim has_wheelchairs_first(@queue)
+
+spec fn has_wheelchairs_first(queue: [Rider]) -> Bool {
+  every behind in 0..queue.size {
+    every ahead in 0..behind {
+      queue[ahead].uses_wheelchair or not queue[behind].uses_wheelchair
+    }
+  }
+}
+
+// A rider joins at the back, but a wheelchair user goes ahead of everyone who is on foot.
+pub spec fn joined_by(queue: [Rider], rider: Rider) -> [Rider] {
+  if not rider.uses_wheelchair { return queue + [rider] }
+  queue.filter(it => it.uses_wheelchair) + [rider] + queue.filter(it => not it.uses_wheelchair)
+}
 
 pub fn Platform.new() -> Platform { Platform {} }
 
-// A wheelchair user goes to the front, behind any others who are already there.
 pub fn Platform.join(edit self, rider: Rider) {
+  claim @queue == joined_by(old @queue, rider)
   claim is_permutation(@queue, old @queue + [rider])
 
   place = if rider.uses_wheelchair { @wheelchairs() } else { @queue.size }
@@ -23,6 +38,10 @@ pub fn Platform.wheelchairs(self) -> Int { @queue.count(rider => rider.uses_whee
 
 // Boards whom it can, and returns true if one of them uses a wheelchair.
 pub fn Platform.load(edit self, edit cabin: Cabin, now: Int) -> Bool {
+  spec room = seats - old cabin.riders.size
+  spec boarders = first_in_line(old @queue, old cabin.reserved_for, room)
+  claim cabin.riders == old cabin.riders + boarders
+  claim @queue == passed_by(old @queue, old cabin.reserved_for, room)
   claim @queue.size + cabin.riders.size == old @queue.size + old cabin.riders.size
   claim every rider in @queue { (old @queue).has(rider) }
   claim every rider in cabin.riders { (old cabin.riders).has(rider) or (old @queue).has(rider) }

@@ -18,6 +18,15 @@ test "wheelchair users go first, in order, and don't hide a longer wait behind t
   expect platform.load(edit cabin, 100)
 }
 
+test "riders who are passed by keep their places, and a newcomer goes behind them" {
+  var platform = Platform(), cabin = Cabin()
+  for joined in 0..13 { platform.join(rider(joined)) }
+  _ = platform.load(edit cabin, 20)
+  platform.join(rider(21))
+  platform.join(rider(22, uses_wheelchair: true))
+  expect platform.queue.map(it => it.joined) == [22, 10, 11, 12, 21]
+}
+
 test "the morning's figures count those who have boarded and those who are still waiting" {
   var platform = Platform(), cabin = Cabin()
   for _ in 0..10 { platform.join(rider(0)) }
