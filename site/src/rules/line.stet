@@ -1,5 +1,5 @@
 // The whole line: the rope, its cabins and the platforms, moved on a second at a time.
-import ./cabin { Cabin, Rider }
+import ./cabin { Cabin, Rider, first_in_line, passed_by }
 import ./pattern { Pattern }
 import ./platform { Platform, joined_by }
 import ./rope { Rope, Wind, cabin_count }
@@ -37,6 +37,23 @@ spec fn is_on_its_way(cabin: Cabin, position: Int) -> Bool {
 spec fn keeps_reservation(before: Cabin, after: Cabin, position: Int) -> Bool {
   station = before.reserved_for else return true
   position == station.meters or after.reserved_for == station
+}
+
+// At a station, those whose stop it is get out, and then the first in line take the free seats.
+spec fn is_served(at: Station, before: Cabin, after: Cabin, queue: [Rider], left: [Rider]) -> Bool {
+  opaque
+  staying = before.riders.filter(rider => rider.to != at)
+  room = 10 - staying.size
+  after.riders == staying + first_in_line(queue, after.reserved_for, room)
+    and left == passed_by(queue, after.reserved_for, room)
+}
+
+// How many riders in the first `count` cabins are at their own stop, once the rope has run this
+// far.
+spec fn at_their_stops(cabins: [Cabin], meters_run: Int, count: Int) -> Int {
+  range_list(0, count).sum(number => {
+    cabins[number].riders.count(rider => rider.to.meters == (meters_run + number * 60) % 2880)
+  })
 }
 
 spec fn waiting_on(platforms: [Platform]) -> Int { platforms.sum(platform => platform.queue.size) }
@@ -86,6 +103,22 @@ pub fn Line.run(edit self, now: Int, wind: Wind, pattern: Pattern) {
     keeps_reservation(old @cabins[number], @cabins[number], @rope.position(number))
   }
 
+  // Every cabin that comes into a station is served there, and nobody gets in or out otherwise.
+  spec arrives = distance > 0 and (old @rope.meters_run + distance) % 60 == 0
+  claim arrives or (identical(@cabins, old @cabins) and identical(@platforms, old @platforms))
+  claim every number in 0..cabin_count {
+    if arrives and station_at(@rope.position(number)) is some(at) {
+      (queue, left) = (old @platforms[Int(at)].queue, @platforms[Int(at)].queue)
+      is_served(at, old @cabins[number], @cabins[number], queue, left)
+    } else {
+      identical(@cabins[number], old @cabins[number])
+    }
+  }
+
+  // Those who finish are just those whose cabin is now at their own stop.
+  claim @finished - old @finished
+    == if arrives { at_their_stops(old @cabins, @rope.meters_run, cabin_count) } else { 0 }
+
   if @rope.run(wind) {
     spec moved = @rope
     reservation = pattern.reservation(@rope.departures())
@@ -100,11 +133,27 @@ pub fn Line.run(edit self, now: Int, wind: Wind, pattern: Pattern) {
       }
 
       invariant every rest in number..cabin_count { identical(@cabins[rest], old @cabins[rest]) }
+      invariant every rest in number..cabin_count {
+        if station_at(moved.position(rest)) is some(station) {
+          identical(@platforms[Int(station)], old @platforms[Int(station)])
+        }
+      }
+
+      invariant every done in 0..number {
+        if station_at(moved.position(done)) is some(at) {
+          (queue, left) = (old @platforms[Int(at)].queue, @platforms[Int(at)].queue)
+          is_served(at, old @cabins[done], @cabins[done], queue, left)
+        } else {
+          identical(@cabins[done], old @cabins[done])
+        }
+      }
+
+      invariant @finished == old @finished + at_their_stops(old @cabins, moved.meters_run, number)
 
       station = station_at(@rope.position(number)) else continue
-      if station == :wayra { @cabins[number] = Cabin(reserved_for: reservation) }
-      @finished += @cabins[number].arrive(station)
-      if @platforms[Int(station)].load(edit @cabins[number], now) {
+      visit = serve(station, edit @platforms[Int(station)], edit @cabins[number], reservation, now)
+      @finished += visit.finished
+      if visit.took_wheelchair {
         @rope.pause(wheelchair_pause)
         @paused_at = station
       }
@@ -112,6 +161,32 @@ pub fn Line.run(edit self, now: Int, wind: Wind, pattern: Pattern) {
   }
 
   if not @rope.is_paused() { @paused_at = none }
+}
+
+data Visit { finished: Int, took_wheelchair: Bool }
+
+// One cabin's call at a station. At the top it's given `reservation`.
+fn serve(
+  station: Station,
+  edit platform: Platform,
+  edit cabin: Cabin,
+  reservation: Station?,
+  now: Int,
+) -> Visit {
+  proved require reservation != :wayra
+  proved require every rider in platform.queue { rider.from == station }
+  proved require is_on_its_way(cabin, (station.meters - 1).floor_mod(rope.length))
+
+  claim is_served(station, old cabin, cabin, old platform.queue, platform.queue)
+  claim result.finished == old cabin.riders.count(rider => rider.to.meters == station.meters)
+  claim platform.queue.size + cabin.riders.size + result.finished
+    == old platform.queue.size + old cabin.riders.size
+  claim every rider in platform.queue { rider.from == station }
+  claim is_on_its_way(cabin, station.meters) and keeps_reservation(old cabin, cabin, station.meters)
+
+  if station == :wayra { cabin = Cabin(reserved_for: reservation) }
+  finished = cabin.arrive(station)
+  Visit { finished, took_wheelchair: platform.load(edit cabin, now) }
 }
 
 // This is the rule as those who are waiting see it. Once their cabin is past the station above

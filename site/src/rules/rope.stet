@@ -75,3 +75,11 @@ pub fn Rope.pause(edit self, seconds: Size) { @seconds_paused = seconds }
 pub proof fn keeps_order_and_spacing(rope: Rope, cabin: CabinNumber) {
   claim rope.position((cabin + 1) % cabin_count) == (rope.position(cabin) + spacing) % length
 }
+
+// When cabins come into the stations, no station is left without one.
+pub proof fn reaches_every_station(rope: Rope, station: Station) {
+  require rope.meters_run % 60 == 0
+
+  spec cabin = (station.meters / 60 - rope.meters_run / 60).floor_mod(cabin_count)
+  claim rope.position(cabin) == station.meters
+}
