@@ -21,7 +21,9 @@ pub type Line {
   // Riders entering always equal those waiting, riding and finished.
   claim @entered == waiting_on(@platforms) + riding_in(@cabins) + @finished
   // Nobody is carried past their stop, and no reservation outlasts its station.
-  claim every number in 0..cabin_count { is_on_its_way(@cabins[number], @rope.position(number)) }
+  claim every number in 0..cabin_count { is_on_its_way(@cabins[number], @rope.place(number)) }
+  // The rope is never paused without a reason to show, or for longer than one boarding takes.
+  claim (@paused_at is not none) == (@rope.seconds_paused > 0) and @rope.seconds_paused <= 30
 
 spec fn are_at_their_stations(platforms: [Platform]) -> Bool {
   every at, platform in platforms {
@@ -30,7 +32,7 @@ spec fn are_at_their_stations(platforms: [Platform]) -> Bool {
 }
 
 spec fn is_on_its_way(cabin: Cabin, position: Int) -> Bool {
-  (every rider in cabin.riders { position < rider.to.meters })
+  (every rider in cabin.riders { rider.from.meters <= position < rider.to.meters })
     and if cabin.reserved_for is some(station) { position < station.meters } else { true }
 }
 
@@ -48,11 +50,15 @@ spec fn is_served(at: Station, before: Cabin, after: Cabin, queue: [Rider], left
     and left == passed_by(queue, after.reserved_for, room)
 }
 
-// How many riders in the first `count` cabins are at their own stop, once the rope has run this
-// far.
-spec fn at_their_stops(cabins: [Cabin], meters_run: Int, count: Int) -> Int {
+// The cabin has a wheelchair user who got in right where it is now.
+spec fn has_new_wheelchair(cabin: Cabin, position: Int) -> Bool {
+  any rider in cabin.riders { rider.uses_wheelchair and rider.from.meters == position }
+}
+
+// How many riders in the first `count` cabins are at their own stop.
+spec fn at_their_stops(cabins: [Cabin], moved: Rope, count: Int) -> Int {
   range_list(0, count).sum(number => {
-    cabins[number].riders.count(rider => rider.to.meters == (meters_run + number * 60) % 2880)
+    cabins[number].riders.count(rider => rider.to.meters == moved.place(number))
   })
 }
 
@@ -93,21 +99,21 @@ pub fn Line.run(edit self, now: Int, wind: Wind, pattern: Pattern) {
   // Every cabin moves by the same distance, and so they all stop together.
   spec distance = old @rope.next_move(wind)
   claim every number in 0..cabin_count {
-    @rope.position(number) == ((old @rope).position(number) + distance) % rope.length
+    @rope.place(number) == ((old @rope).place(number) + distance) % rope.length
   }
 
   claim @entered == old @entered
 
   // A cabin keeps its reservation until it gets to that station, whatever the pattern is by then.
   claim every number in 0..cabin_count {
-    keeps_reservation(old @cabins[number], @cabins[number], @rope.position(number))
+    keeps_reservation(old @cabins[number], @cabins[number], @rope.place(number))
   }
 
   // Every cabin that comes into a station is served there, and nobody gets in or out otherwise.
   spec arrives = distance > 0 and (old @rope.meters_run + distance) % 60 == 0
   claim arrives or (identical(@cabins, old @cabins) and identical(@platforms, old @platforms))
   claim every number in 0..cabin_count {
-    if arrives and station_at(@rope.position(number)) is some(at) {
+    if arrives and station_at(@rope.place(number)) is some(at) {
       (queue, left) = (old @platforms[Int(at)].queue, @platforms[Int(at)].queue)
       is_served(at, old @cabins[number], @cabins[number], queue, left)
     } else {
@@ -117,7 +123,13 @@ pub fn Line.run(edit self, now: Int, wind: Wind, pattern: Pattern) {
 
   // Those who finish are just those whose cabin is now at their own stop.
   claim @finished - old @finished
-    == if arrives { at_their_stops(old @cabins, @rope.meters_run, cabin_count) } else { 0 }
+    == if arrives { at_their_stops(old @cabins, @rope, cabin_count) } else { 0 }
+
+  // A pause starts just when a wheelchair user gets in, and is 30 seconds however many do.
+  claim @rope.seconds_paused == 30 or @rope.seconds_paused == max(old @rope.seconds_paused - 1, 0)
+  claim (@rope.seconds_paused == 30) == any number in 0..cabin_count {
+    arrives and has_new_wheelchair(@cabins[number], @rope.place(number))
+  }
 
   if @rope.run(wind) {
     spec moved = @rope
@@ -127,20 +139,20 @@ pub fn Line.run(edit self, now: Int, wind: Wind, pattern: Pattern) {
       invariant are_at_their_stations(@platforms)
       invariant @entered == waiting_on(@platforms) + riding_in(@cabins) + @finished
       invariant @rope.meters_run == moved.meters_run
-      invariant every done in 0..number { is_on_its_way(@cabins[done], moved.position(done)) }
+      invariant every done in 0..number { is_on_its_way(@cabins[done], moved.place(done)) }
       invariant every done in 0..number {
-        keeps_reservation(old @cabins[done], @cabins[done], moved.position(done))
+        keeps_reservation(old @cabins[done], @cabins[done], moved.place(done))
       }
 
       invariant every rest in number..cabin_count { identical(@cabins[rest], old @cabins[rest]) }
       invariant every rest in number..cabin_count {
-        if station_at(moved.position(rest)) is some(station) {
+        if station_at(moved.place(rest)) is some(station) {
           identical(@platforms[Int(station)], old @platforms[Int(station)])
         }
       }
 
       invariant every done in 0..number {
-        if station_at(moved.position(done)) is some(at) {
+        if station_at(moved.place(done)) is some(at) {
           (queue, left) = (old @platforms[Int(at)].queue, @platforms[Int(at)].queue)
           is_served(at, old @cabins[done], @cabins[done], queue, left)
         } else {
@@ -148,7 +160,10 @@ pub fn Line.run(edit self, now: Int, wind: Wind, pattern: Pattern) {
         }
       }
 
-      invariant @finished == old @finished + at_their_stops(old @cabins, moved.meters_run, number)
+      invariant @rope.seconds_paused == if @paused_at is none { 0 } else { 30 }
+      invariant (@paused_at is not none)
+        == any done in 0..number { has_new_wheelchair(@cabins[done], moved.place(done)) }
+      invariant @finished == old @finished + at_their_stops(old @cabins, moved, number)
 
       station = station_at(@rope.position(number)) else continue
       visit = serve(station, edit @platforms[Int(station)], edit @cabins[number], reservation, now)
@@ -178,6 +193,7 @@ fn serve(
   proved require is_on_its_way(cabin, (station.meters - 1).floor_mod(rope.length))
 
   claim is_served(station, old cabin, cabin, old platform.queue, platform.queue)
+  claim result.took_wheelchair == has_new_wheelchair(cabin, station.meters)
   claim result.finished == old cabin.riders.count(rider => rider.to.meters == station.meters)
   claim platform.queue.size + cabin.riders.size + result.finished
     == old platform.queue.size + old cabin.riders.size
@@ -194,7 +210,7 @@ fn serve(
 pub proof fn reserved_cabin_arrives_free(line: Line, number: rope.CabinNumber, station: Station) {
   require line.cabins[number].reserved_for == station
   require every above: Station {
-    if above.is_above(station) { above.meters <= line.rope.position(number) }
+    if above.is_above(station) { above.meters <= line.rope.place(number) }
   }
 
   claim every rider in line.cabins[number].riders { rider.to == station }

@@ -54,6 +54,33 @@ test "a wheelchair boarding pauses the rope for half a minute" {
   expect bench.line.paused_at is none and bench.line.rope.meters_run == 65
 }
 
+test "wheelchair users who board in the same second share one pause" {
+  var bench = Bench {}
+  bench.add(1, :mirador, :centro, uses_wheelchair: true)
+  bench.add(1, each(Station.wayra, :mirador, :gradas), :centro, uses_wheelchair: true)
+  bench.run_to(42)
+  expect bench.counts() == (0, 2, 0) and bench.line.rope.meters_run == 60
+  bench.run_to(43)
+  expect bench.line.rope.meters_run == 65
+}
+
+test "a wheelchair user whom full or reserved cabins pass by doesn't pause the rope" {
+  (at_the_top, plan) = each((200, Pattern([:wayra])), (0, Pattern([:qhatu])))
+  var bench = Bench {}
+  bench.add(at_the_top, :wayra, :centro)
+  bench.run_to(83, plan)
+  bench.add(1, :mirador, :centro, uses_wheelchair: true)
+  bench.run_to(120, plan)
+  expect bench.line.platform(:mirador).wheelchairs() == 1 and bench.line.rope.meters_run == 600
+}
+
+test "a wheelchair user doesn't pause the rope again by riding through a station, or getting out" {
+  var bench = Bench {}
+  bench.add(1, :wayra, :qhatu, uses_wheelchair: true)
+  bench.run_to(230)
+  expect bench.counts() == (0, 0, 1) and bench.line.rope.meters_run == 1000
+}
+
 // The model shares no code with the line. It has only the 25 cabins on the way down, nearest the
 // top first, and shifts them along. Stations are numbered from 0, and a rider is just their stop.
 data ModelCabin { stops: List<Int> = [], kept_for: Int = 0 }

@@ -42,6 +42,7 @@ pub fn Platform.load(edit self, edit cabin: Cabin, now: Int) -> Bool {
   spec boarders = first_in_line(old @queue, old cabin.reserved_for, room)
   claim cabin.riders == old cabin.riders + boarders
   claim @queue == passed_by(old @queue, old cabin.reserved_for, room)
+  claim result == boarders.any(rider => rider.uses_wheelchair)
   claim @queue.size + cabin.riders.size == old @queue.size + old cabin.riders.size
   claim every rider in @queue { (old @queue).has(rider) }
   claim every rider in cabin.riders { (old cabin.riders).has(rider) or (old @queue).has(rider) }

@@ -34,10 +34,13 @@ pub fn Rope.new() -> Rope { Rope {} }
 
 // How far round the loop a cabin is, in meters from the top station.
 pub fn Rope.position(self, cabin: CabinNumber) -> Int {
-  claim 0 <= result < length
+  claim 0 <= result < length and result == @place(cabin)
 
   (@meters_run + cabin * spacing) % length
 }
+
+// The same for claims. It can't overflow, and takes its figures from README.md and not the code.
+pub spec fn Rope.place(self, cabin: Int) -> Int { (@meters_run + cabin * 60) % 2880 }
 
 pub fn Rope.is_paused(self) -> Bool { @seconds_paused > 0 }
 
@@ -49,7 +52,7 @@ pub fn Rope.departures(self) -> Int { @meters_run / spacing }
 // How far the rope will run in the next second. It never runs a cabin through a station.
 pub fn Rope.next_move(self, wind: Wind) -> Int {
   claim 0 <= result <= wind.speed
-  claim (result == 0) == @is_paused()
+  claim (result == 0) == (@seconds_paused > 0)
 
   if @is_paused() { 0 } else { min(wind.speed, spacing - @meters_run % spacing) }
 }
@@ -73,7 +76,7 @@ pub fn Rope.pause(edit self, seconds: Size) { @seconds_paused = seconds }
 
 // Each cabin is always exactly one spacing behind the next, all the way round the loop.
 pub proof fn keeps_order_and_spacing(rope: Rope, cabin: CabinNumber) {
-  claim rope.position((cabin + 1) % cabin_count) == (rope.position(cabin) + spacing) % length
+  claim rope.place((cabin + 1) % cabin_count) == (rope.place(cabin) + spacing) % length
 }
 
 // When cabins come into the stations, no station is left without one.
@@ -81,5 +84,5 @@ pub proof fn reaches_every_station(rope: Rope, station: Station) {
   require rope.meters_run % 60 == 0
 
   spec cabin = (station.meters / 60 - rope.meters_run / 60).floor_mod(cabin_count)
-  claim rope.position(cabin) == station.meters
+  claim rope.place(cabin) == station.meters
 }
