@@ -41,6 +41,17 @@ spec fn keeps_reservation(before: Cabin, after: Cabin, position: Int) -> Bool {
   position == station.meters or after.reserved_for == station
 }
 
+// A cabin gets a reservation only at the top, and is open again from the station that it was for.
+spec fn next_reservation(cabin: Cabin, at: Station, from_pattern: Station?) -> Station? {
+  if at == :wayra {
+    from_pattern
+  } else if cabin.reserved_for == at {
+    none
+  } else {
+    cabin.reserved_for
+  }
+}
+
 // At a station, those whose stop it is get out, and then the first in line take the free seats.
 spec fn is_served(at: Station, before: Cabin, after: Cabin, queue: [Rider], left: [Rider]) -> Bool {
   opaque
@@ -121,6 +132,14 @@ pub fn Line.run(edit self, now: Int, wind: Wind, pattern: Pattern) {
     }
   }
 
+  // Cabins leave the top in the pattern's order.
+  claim every number in 0..cabin_count {
+    if arrives and station_at(@rope.place(number)) is some(at) {
+      from_pattern = pattern.reservation(@rope.meters_run / 60)
+      @cabins[number].reserved_for == next_reservation(old @cabins[number], at, from_pattern)
+    }
+  }
+
   // Those who finish are just those whose cabin is now at their own stop.
   claim @finished - old @finished
     == if arrives { at_their_stops(old @cabins, @rope, cabin_count) } else { 0 }
@@ -155,6 +174,7 @@ pub fn Line.run(edit self, now: Int, wind: Wind, pattern: Pattern) {
         if station_at(moved.place(done)) is some(at) {
           (queue, left) = (old @platforms[Int(at)].queue, @platforms[Int(at)].queue)
           is_served(at, old @cabins[done], @cabins[done], queue, left)
+            and @cabins[done].reserved_for == next_reservation(old @cabins[done], at, reservation)
         } else {
           identical(@cabins[done], old @cabins[done])
         }
@@ -193,6 +213,7 @@ fn serve(
   proved require is_on_its_way(cabin, (station.meters - 1).floor_mod(rope.length))
 
   claim is_served(station, old cabin, cabin, old platform.queue, platform.queue)
+  claim cabin.reserved_for == next_reservation(old cabin, station, reservation)
   claim result.took_wheelchair == has_new_wheelchair(cabin, station.meters)
   claim result.finished == old cabin.riders.count(rider => rider.to.meters == station.meters)
   claim platform.queue.size + cabin.riders.size + result.finished

@@ -18,6 +18,8 @@ pub const all_open = Pattern(List.filled(8, origins[0]))
 // The reservation of the cabin that leaves the top as this departure. It goes by the rope's own
 // count, so that a pattern that's changed often doesn't keep starting over from its first cabin.
 pub fn Pattern.reservation(self, departure: Int) -> Station? {
+  claim result != :wayra and (result else :wayra) == @cabins[departure.floor_mod(@cabins.size)]
+
   station = @cabins[@place_of(departure)]
   if station == :wayra { none } else { station }
 }

@@ -53,6 +53,7 @@ pub fn Rope.departures(self) -> Int { @meters_run / spacing }
 pub fn Rope.next_move(self, wind: Wind) -> Int {
   claim 0 <= result <= wind.speed
   claim (result == 0) == (@seconds_paused > 0)
+  claim result == 0 or result == wind.speed or (@meters_run + result) % 60 == 0
 
   if @is_paused() { 0 } else { min(wind.speed, spacing - @meters_run % spacing) }
 }
