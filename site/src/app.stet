@@ -14,6 +14,11 @@ import ./panels/report { Report }
 import ./panels/scoreboard { Scoreboard }
 import ./panels/suggestion { Suggestion }
 import ./panels/waits { Waits }
+import ./rules/line { Line }
+import ./rules/shift { Shift }
+
+// Whatever the page does, a rider who enters one of a shift's three lines enters them all.
+claim never uses Line.enter except [Shift.enter]
 
 var shows_help = false
 

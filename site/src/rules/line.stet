@@ -93,13 +93,17 @@ pub fn Line.riding(self) -> Int {
 
 pub fn Line.platform(self, station: Station) -> read Platform { @platforms[Int(station)] }
 
-pub fn Line.enter(edit self, rider: Rider) {
-  claim @entered == old @entered + 1 and @finished == old @finished
-  claim identical(self, Line { ..old self, platforms: @platforms, entered: @entered })
-  claim every station: Station {
-    queue = (old self).platform(station).queue
-    @platform(station).queue == if station == rider.from { joined_by(queue, rider) } else { queue }
+// The rider has been counted and has joined their own station's queue, and no other has changed.
+pub spec fn is_entered_by(before: Line, after: Line, rider: Rider) -> Bool {
+  after.entered == before.entered + 1 and every at: Station {
+    queue = before.platform(at).queue
+    after.platform(at).queue == if at == rider.from { joined_by(queue, rider) } else { queue }
   }
+}
+
+pub fn Line.enter(edit self, rider: Rider) {
+  claim is_entered_by(old self, self, rider)
+  claim identical(self, Line { ..old self, platforms: @platforms, entered: @entered })
 
   @platforms[Int(rider.from)].join(rider)
   @entered += 1

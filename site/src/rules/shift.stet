@@ -4,7 +4,7 @@ import ./advice { suggest }
 import ./cabin { Rider }
 import ./clock { minute, rush_end, rush_start }
 import ./demand { Demand }
-import ./line { Line }
+import ./line { Line, is_entered_by }
 import ./mornings { Morning }
 import ./pattern { Pattern, all_open }
 import ./rope { Wind }
@@ -35,6 +35,12 @@ pub type Shift {
   demand: Demand,
   gust_until: Int = 0,
 }
+  claim @unreserved.entered == @line.entered and @advised.entered == @line.entered
+  claim every cabin in @unreserved.cabins { cabin.reserved_for is none }
+
+spec fn has_run_in(before: Line, after: Line, wind: Wind) -> Bool {
+  after.rope.meters_run == before.rope.meters_run + before.rope.next_move(wind)
+}
 
 pub fn Shift.new(morning: Morning) -> Shift {
   var shift = Shift { morning, demand: Demand(morning) }
@@ -52,6 +58,13 @@ pub fn Shift.wind(self) -> Wind {
 
 // Lets one second pass.
 pub fn Shift.tick(edit self, pattern: Pattern) {
+  // All three ropes run in the same wind.
+  claim if not old @is_over() {
+    has_run_in(old @line, @line, old @wind())
+      and has_run_in(old @unreserved, @unreserved, old @wind())
+      and has_run_in(old @advised, @advised, old @wind())
+  }
+
   if @is_over() { return }
   wind = @wind()
   @now += 1
@@ -82,7 +95,12 @@ fn Shift.renew_suggestion(edit self) {
   @advised_pattern = suggest(@advised, @now)
 }
 
+// A claim in app.stet makes this the only way onto a line.
 fn Shift.enter(edit self, rider: Rider) {
+  claim is_entered_by(old @line, @line, rider)
+  claim is_entered_by(old @unreserved, @unreserved, rider)
+  claim is_entered_by(old @advised, @advised, rider)
+
   @line.enter(rider)
   @unreserved.enter(rider)
   @advised.enter(rider)

@@ -1,4 +1,5 @@
 import ./score { worst_wait }
+import ./stations { Station, origins }
 
 fn Shift.run(edit self, seconds: Int, plan: Pattern = all_open) {
   for _ in 0..seconds { @tick(plan) }
@@ -19,6 +20,54 @@ test "a morning has the same riders whatever the pattern, and stops at eight" {
   busy.run(4000, Pattern([:wayra, :qhatu]))
   expect busy.now == rush_end and busy.is_over()
   expect busy.unreserved == idle.line and busy.line != idle.line
+}
+
+test "an added crowd or wheelchair user joins the queue on all three lines" (from: Origin) {
+  var shift = Shift(:ordinary)
+  before = shift.line.entered
+  shift.cause(:crowd)
+  expect shift.line.platform(:qhatu).queue.size == 80
+  shift.cause(:wheelchair(from))
+  for one in [shift.line, shift.unreserved, shift.advised] {
+    expect one.entered == before + 81 and one == shift.line
+    expect one.platform(from).queue[0]
+      == Rider { from, to: :centro, joined: rush_start, uses_wheelchair: true }
+  }
+}
+
+type Troubles = List<(Trouble, u8)> where it.size <= 8
+
+test "whatever is added, a line that's run in the same way as another ends up the same" (
+  morning: Morning,
+  troubles: Troubles,
+) {
+  var idle = Shift(morning), following = Shift(morning)
+  for (trouble, seconds) in troubles {
+    idle.cause(trouble)
+    idle.run(seconds)
+    following.cause(trouble)
+    for _ in 0..seconds { following.tick(copy following.suggestion) }
+    expect idle.line == idle.unreserved and idle.line == following.unreserved
+    expect following.line == following.advised and following.line == idle.advised
+  }
+}
+
+test "a gust slows all three ropes for just two minutes" {
+  var shift = Shift(:market)
+  start = shift.line.rope.meters_run
+  shift.cause(:gust)
+  shift.run(121)
+  for one in [shift.line, shift.unreserved, shift.advised] {
+    expect one.rope.meters_run - start == 120 * 2 + 5
+  }
+}
+
+test "trouble can't be added once the morning is over" {
+  var shift = Shift(:ordinary)
+  shift.run(3600)
+  ended = copy shift.line
+  for trouble in [Trouble.gust, :crowd, :wheelchair(:qhatu)] { shift.cause(trouble) }
+  expect shift.line == ended and shift.wind() == :calm and not shift.has_added_trouble
 }
 
 test "the connecting line delivers its crowd in one second" {
