@@ -82,55 +82,117 @@ test "a wheelchair user doesn't pause the rope again by riding through a station
 }
 
 // The model shares no code with the line. It has only the 25 cabins on the way down, nearest the
-// top first, and shifts them along. Stations are numbered from 0, and a rider is just their stop.
-data ModelCabin { stops: List<Int> = [], kept_for: Int = 0 }
+// top first, and shifts them along. Stations are numbered from 0.
+data ModelRider { stop: Int, since: Int, uses_wheelchair: Bool }
+data ModelCabin { riders: List<ModelRider> = [], kept_for: Int = 0 }
+data ModelStation { queue: List<ModelRider> = [], past_waits: List<Int> = [] }
 
 data Model {
   cabins: List<ModelCabin> = List.filled(25, ModelCabin {}),
-  queues: List<List<Int>> = [[], [], [], [], []],
+  stations: List<ModelStation> = List.filled(5, ModelStation {}),
+  now: Int = 0,
   sent: Int = 0,
+  meters_since_sent: Int = 0,
+  finished: Int = 0,
+  stopped_until: Int = 0,
+  stopped_for: List<Int> = [],
+}
+
+fn Model.add(edit self, count: Int, here: Int, stop: Int, uses_wheelchair: Bool) {
+  edit queue = @stations[here].queue
+  queue.grow_by(count, ModelRider { stop, since: @now, uses_wheelchair })
+  queue.sort_by(rider => not rider.uses_wheelchair)
+}
+
+fn Model.tick(edit self, plan: [Origin], wind: Wind) {
+  @now += 1
+  if @now <= @stopped_until { return }
+  @meters_since_sent += 5 - Int(wind)
+  if @meters_since_sent >= 60 { @shift(plan) }
 }
 
 fn Model.shift(edit self, plan: [Origin]) {
   @sent += 1
+  @meters_since_sent = 0
+  @stopped_for = []
   _ = @cabins.pop()
   @cabins.insert(0, ModelCabin { kept_for: Int(plan[@sent % plan.size]) })
   for here in 0..5 {
     edit car = @cabins[here * 6]
-    car.stops.retain(stop => stop != here)
-    var staying = List<Int>()
-    for stop in @queues[here] {
-      is_in_the_way = here < car.kept_for < stop
-      if car.stops.size == 10 or is_in_the_way { staying.push(stop) } else { car.stops.push(stop) }
-    }
+    @finished += car.riders.count(rider => rider.stop == here)
+    car.riders.retain(rider => rider.stop != here)
+    for rider in replace(edit @stations[here].queue, []) {
+      if car.riders.size == 10 or here < car.kept_for < rider.stop {
+        @stations[here].queue.push(rider)
+        continue
+      }
 
-    @queues[here] = staying
+      car.riders.push(rider)
+      @stations[here].past_waits.push(@now - rider.since)
+      if rider.uses_wheelchair {
+        @stopped_until = @now + 30
+        @stopped_for.push(here)
+      }
+    }
   }
 }
 
-data Spell { from: Station, to: Station, riders: u8, plan: Pattern, wind: Wind }
+fn as_in_model(riders: [Rider]) -> List<ModelRider> {
+  riders.map(it => ModelRider {
+    stop: Int(it.to),
+    since: it.joined,
+    uses_wheelchair: it.uses_wheelchair,
+  })
+}
+
+fn Model.expect_to_match(self, line: Line) {
+  expect line.rope.meters_run == 60 * @sent + @meters_since_sent and line.finished == @finished
+  expect line.rope.seconds_paused == max(@stopped_until - @now, 0)
+  expect (line.paused_at is not none) == (@now < @stopped_until)
+  if line.paused_at is some(station) { expect @stopped_for.has(Int(station)) }
+
+  for place, car in @cabins {
+    real = line.cabins[(place - @sent).floor_mod(48)]
+    expect as_in_model(real.riders) == car.riders
+    expect Int(real.reserved_for else :wayra)
+      == if place < car.kept_for * 6 { car.kept_for } else { 0 }
+  }
+
+  for here, station in @stations {
+    real = line.platform(Station.all[here])
+    expect as_in_model(real.queue) == station.queue
+    so_far = station.queue.map(rider => @now - rider.since)
+    waits = station.past_waits + so_far
+    expect real.longest_wait(@now) == (so_far.max() else 0)
+    expect real.worst_wait(@now) == (waits.max() else 0)
+    expect real.riders() == waits.size
+      and real.average_wait(@now) == waits.sum() / max(waits.size, 1)
+  }
+}
+
+type Few = Int where 0 <= it <= 2
+data Group { from: Station, to: Station, on_foot: u8, in_wheelchairs: Few } where from.is_above(to)
+type Groups = List<Group> where it.size <= 4
+
+// Several groups come in one second, so that wheelchair users often board at two stations at once.
+// A spell is at least a minute, and can end with the cabins anywhere.
+data Spell { groups: Groups, plan: Pattern, wind: Wind, extra_seconds: u8 }
 
 test "the line agrees with a plain model" (spells: List<Spell>) {
   var bench = Bench {}, model = Model {}
   for spell in spells {
-    if spell.from.is_above(spell.to) {
-      bench.add(spell.riders, spell.from, spell.to)
-      model.queues[Int(spell.from)].grow_by(spell.riders, Int(spell.to))
+    for group in spell.groups {
+      for (count, uses_wheelchair) in [
+        (Int(group.on_foot), false),
+        (Int(group.in_wheelchairs), true),
+      ] {
+        bench.add(count, group.from, group.to, uses_wheelchair: uses_wheelchair)
+        model.add(count, Int(group.from), Int(group.to), uses_wheelchair)
+      }
     }
 
-    for _ in 0..5 {
-      bench.run_to(bench.now + 60 / spell.wind.speed, spell.plan, spell.wind)
-      model.shift(spell.plan.cabins)
-    }
-
-    for place, car in model.cabins {
-      real = bench.line.cabins[(place - model.sent).floor_mod(48)]
-      expect real.riders.map(rider => Int(rider.to)) == car.stops
-    }
-
-    for station in Station.all {
-      stops = bench.line.platform(station).queue.map(rider => Int(rider.to))
-      expect stops == model.queues[Int(station)]
-    }
+    bench.run_to(bench.now + 60 + spell.extra_seconds, spell.plan, spell.wind)
+    while model.now < bench.now { model.tick(spell.plan.cabins, spell.wind) }
+    model.expect_to_match(bench.line)
   }
 }
