@@ -1,6 +1,7 @@
 // The controller's best result on each morning, which this browser keeps.
 import json { Json }
 import storage
+import ./rules/best_waits { keep_best }
 import ./rules/mornings { Morning }
 import ./rules/score { worst_wait }
 import ./rules/shift { Shift }
@@ -16,7 +17,7 @@ pub fn best_for(morning: Morning) -> Size? { @saved.value.waits.get(morning.name
 pub fn record(shift: Shift) {
   // Added trouble makes it a different morning, so its result can't be compared.
   if shift.has_added_trouble { return }
-  name = Text(shift.morning.name)
+  morning = shift.morning
   wait = worst_wait(shift.line, shift.now)
-  @saved.change(it => it.waits[name] = min(wait, it.waits.get(name) else wait))
+  @saved.change(it => keep_best(edit it.waits, morning, wait))
 }

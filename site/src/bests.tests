@@ -1,4 +1,4 @@
-import test_tabs { BrowserTab, css }
+import test_tabs { BrowserTab, css, wait }
 import ./helpers { open_console, run_until, text_of }
 
 with test_tabs
@@ -7,6 +7,25 @@ fn console_with_best(seconds: Int) -> BrowserTab {
   tab = open_console()
   tab.store(:local, "bests", "\{\"waits\":\{\"ordinary\":{seconds}}}")
   tab
+}
+
+// What the menu shows under each of the four mornings.
+fn listed_bests(tab: BrowserTab) -> List<Text> {
+  tab.click(css(".morning"))
+  listed = Morning.all.map(
+    it => text_of(tab, "[aria-label='{it.label}'] .best").replace("Your best: ", "")
+  )
+  tab.press("escape")
+  listed
+}
+
+fn choose(tab: BrowserTab, morning: Morning) {
+  tab.click(css(".morning"))
+  tab.click(morning.label)
+}
+
+fn reported_wait(tab: BrowserTab) -> Text {
+  text_of(tab, ".report h2").strip_prefix("The longest wait was ") else panic("there's no report")
 }
 
 // With no empty cabins, the ordinary morning's longest wait is 33m 46s.
@@ -35,4 +54,50 @@ test "a morning with added trouble doesn't count" {
   run_until(tab, "08:00")
   expect text_of(tab, ".best") == "Your best: 60m 00s"
   expect tab.is_visible("You added trouble, so this morning doesn't count toward your best.")
+}
+
+test "a first result is saved under its own morning alone, even on autopilot" {
+  set_time_limit(120s)
+  tab = console_with_best(3600)
+  choose(tab, :windy)
+  tab.click("Autopilot")
+  run_until(tab, "08:00")
+  own = reported_wait(tab)
+  expect text_of(tab, ".report .best") == "Your best: {own}"
+  tab.reload()
+  expect listed_bests(tab) == ["60m 00s", own, "", ""]
+}
+
+test "two tabs that finish different mornings together keep both bests" {
+  set_time_limit(120s)
+  (market, worst) = (open_console(), open_console())
+  choose(market, :market)
+  choose(worst, :worst)
+  market.click("Start the rush")
+  worst.click("Start the rush")
+  wait(61s)
+  expected = ["", "", reported_wait(market), reported_wait(worst)]
+  expect expected[2] != expected[3] and listed_bests(open_console()) == expected
+}
+
+// These names are in people's browsers, so renaming a morning would lose its best.
+test "each morning shows the best that was saved under its name" {
+  tab = open_console()
+  tab.store(:local, "bests", `{"waits":{"worst":4,"market":3,"windy":2,"ordinary":1}}`)
+  expect listed_bests(tab) == ["1s", "2s", "3s", "4s"]
+}
+
+test "saved bests that can't be read show as none" {
+  tab = open_console()
+  tab.store(:local, "bests", each("nonsense", `{"waits":{"ordinary":-5}}`))
+  tab.reload()
+  expect listed_bests(tab) == ["", "", "", ""]
+}
+
+test "a morning that's left early doesn't count" {
+  tab = open_console()
+  run_until(tab, "07:02")
+  choose(tab, :windy)
+  tab.click("Leave")
+  expect listed_bests(tab) == ["", "", "", ""]
 }

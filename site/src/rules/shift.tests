@@ -62,6 +62,12 @@ test "a gust slows all three ropes for just two minutes" {
   }
 }
 
+test "each kind of trouble marks the morning as changed" (trouble: Trouble) {
+  var shift = Shift(:ordinary)
+  shift.cause(trouble)
+  expect shift.has_added_trouble
+}
+
 test "trouble can't be added once the morning is over" {
   var shift = Shift(:ordinary)
   shift.run(3600)
