@@ -48,6 +48,10 @@ pub fn Platform.load(edit self, edit cabin: Cabin, now: Int) -> Bool {
   claim every rider in cabin.riders { (old cabin.riders).has(rider) or (old @queue).has(rider) }
   claim cabin.reserved_for == old cabin.reserved_for
 
+  // Boarding neither drops anyone's wait from the morning's figures, nor counts it twice.
+  claim @riders() == old @riders() and @total_wait(now) == old @total_wait(now)
+  claim @worst_wait(now) == old @worst_wait(now)
+
   riders = cabin.board(edit @queue)
   @boarded += riders.size
   @past_waits += total_wait(riders, now)
@@ -56,7 +60,11 @@ pub fn Platform.load(edit self, edit cabin: Cabin, now: Int) -> Bool {
 }
 
 // The longest wait of anyone who is in the queue now.
-pub fn Platform.longest_wait(self, now: Int) -> Int { longest_wait(@queue, now) }
+pub fn Platform.longest_wait(self, now: Int) -> Int {
+  claim is_longest_wait(result, @queue, now)
+
+  longest_wait(@queue, now)
+}
 
 // The longest wait of the morning, whether or not it's over.
 pub fn Platform.worst_wait(self, now: Int) -> Int { max(@longest_past_wait, @longest_wait(now)) }
@@ -72,9 +80,14 @@ pub fn Platform.average_wait(self, now: Int) -> Int {
 
 fn total_wait(riders: [Rider], now: Int) -> Int { riders.sum(rider => now - rider.joined) }
 
+spec fn is_longest_wait(wait: Int, riders: [Rider], now: Int) -> Bool {
+  wait >= 0
+    and (every rider in riders { now - rider.joined <= wait })
+    and (wait == 0 or any rider in riders { now - rider.joined == wait })
+}
+
 fn longest_wait(riders: [Rider], now: Int) -> Int {
-  claim every rider in riders { now - rider.joined <= result }
-  claim result == 0 or any rider in riders { now - rider.joined == result }
+  claim is_longest_wait(result, riders, now)
 
   var longest = 0
   for rider in riders { longest = max(longest, now - rider.joined) }

@@ -1,9 +1,13 @@
 // How a morning has gone on a line. Riders who are still waiting count with their wait so far, so
 // that leaving someone on a platform never improves a figure.
 import ./line { Line }
-import ./stations { origins }
+import ./stations { Station, origins }
 
 pub fn worst_wait(line: Line, now: Int) -> Int {
+  claim every station: Station {
+    every rider in line.platform(station).queue { now - rider.joined <= result }
+  }
+
   origins.map(station => line.platform(station).worst_wait(now)).max() else 0
 }
 
