@@ -23,8 +23,7 @@ pub fn suggest(line: Line, now: Int) -> Pattern {
   // Whoever has waited longest isn't forgotten because their queue is short.
   claim every station in origins {
     wait = line.platform(station).longest_wait(now)
-    wait < patience
-      or any served in result.cabins { line.platform(served).longest_wait(now) >= wait }
+    wait < 3 * 60 or any served in result.cabins { line.platform(served).longest_wait(now) >= wait }
   }
 
   cabins = share_out(line, now)

@@ -8,7 +8,7 @@ pub data Rider { from: Station, to: Station, joined: Int, uses_wheelchair: Bool 
   where from.is_above(to)
 
 pub type Cabin { pub readonly riders: List<Rider> = [], pub readonly reserved_for: Station? = none }
-  claim @riders.size <= seats
+  claim @riders.size <= 10
   // A cabin that's reserved for a station has nobody who would still be aboard there.
   claim if @reserved_for is some(station) {
     every rider in @riders { rider.to.meters <= station.meters }
