@@ -35,6 +35,14 @@ test "an added crowd or wheelchair user joins the queue on all three lines" (fro
   }
 }
 
+test "added riders wait from when they're added" {
+  var shift = Shift(:ordinary)
+  shift.run(10 * minute)
+  before = shift.line.platform(:qhatu).total_wait(shift.now)
+  shift.cause(each(Trouble.crowd, :wheelchair(:qhatu)))
+  expect shift.line.platform(:qhatu).total_wait(shift.now) == before
+}
+
 type Troubles = List<(Trouble, u8)> where it.size <= 8
 
 test "whatever is added, a line that's run in the same way as another ends up the same" (
@@ -54,6 +62,7 @@ test "whatever is added, a line that's run in the same way as another ends up th
 
 test "a gust slows all three ropes for just two minutes" {
   var shift = Shift(:market)
+  shift.run(each(0, minute))
   start = shift.line.rope.meters_run
   shift.cause(:gust)
   shift.run(121)
@@ -81,6 +90,21 @@ test "the connecting line delivers its crowd in one second" {
   shift.run(12 * minute)
   just_in = shift.line.platform(:qhatu).queue.count(rider => rider.joined == shift.now)
   expect just_in == 60
+}
+
+test "each morning's wind and crowds come just when its forecast says" (morning: Morning) {
+  var shift = Shift(morning)
+  while not shift.is_over() {
+    spells = morning.winds().filter(spell => spell.from <= shift.now < spell.until)
+    expect spells.map(spell => spell.wind) == [shift.wind()].filter(wind => wind != :calm)
+
+    before = shift.line.platform(:qhatu).riders()
+    shift.tick(all_open)
+    due = morning.crowds().filter(crowd => crowd.time == shift.now).sum(crowd => crowd.riders)
+
+    // One more may walk in from the street.
+    expect due <= shift.line.platform(:qhatu).riders() - before <= due + 1
+  }
 }
 
 test "following the suggestions cuts each morning's longest wait by over a third" (
