@@ -1,4 +1,5 @@
 import test_tabs { BrowserTab, css, open_tab, wait }
+import ./diagram/layout
 
 // At four frames a second and the fastest pace, each frame is 15 seconds on the line.
 pub fn open_console() -> BrowserTab {
@@ -12,6 +13,14 @@ pub fn text_of(tab: BrowserTab, selector: Str) -> Text { tab.texts(css(selector)
 
 pub fn cabin_places(tab: BrowserTab) -> List<Text?> {
   List.filled_by(48, at => tab.attribute(css(".on-rope > :nth-child({at + 1})"), "transform"))
+}
+
+// Where 48 cabins belong if they're 60 m apart, and the first is this far round the loop.
+pub fn evenly_spaced(first: F64) -> List<Text?> {
+  List.filled_by(48, number => {
+    place = layout.cabin_placement((first + 60.0 * F64(number)) % 2880.0)
+    some("translate({place.grip.pair()}) scale({place.scale.to_fixed(2)})")
+  })
 }
 
 // Runs the line until the clock shows this time, and pauses it there.

@@ -1,5 +1,5 @@
 import test_tabs { css, wait }
-import ../helpers { cabin_places, open_console, run_until, seconds_in }
+import ../helpers { cabin_places, evenly_spaced, open_console, run_until, seconds_in }
 
 with test_tabs
 
@@ -16,14 +16,6 @@ test "a cabin is drawn where the rope has it, and a rider in the color of their 
     aboard = same.line.cabins.sum(cabin => cabin.riders.count(rider => rider.to == stop))
     expect tab.count(css(".cabin circle.for-{stop.name}")) == aboard
   }
-}
-
-// Where 48 cabins belong if they're 60 m apart, and the first is this far round the loop.
-fn evenly_spaced(first: F64) -> List<Text?> {
-  List.filled_by(48, number => {
-    place = layout.cabin_placement((first + 60.0 * F64(number)) % 2880.0)
-    some("translate({place.grip.pair()}) scale({place.scale.to_fixed(2)})")
-  })
 }
 
 test "every cabin is drawn 60 m behind the next, between whole seconds too" {
