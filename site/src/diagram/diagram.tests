@@ -43,3 +43,14 @@ test "a sign turns amber at ten minutes, and red at twenty" {
     expect not waits.is_empty() and waits.all(wait => from <= wait < until)
   }
 }
+
+// There's room below Qhatu for 22 rows of 25.
+test "a long queue's dots stop at the bottom of the picture, but its count is the whole queue" {
+  tab = open_console()
+  for _ in 0..8 { tab.click("Crowd") }
+  paths = Station.all.map(
+    it => tab.attribute(css(".station.for-qhatu .riders.for-{it.name}"), "d") else ""
+  )
+  expect paths.join("").bytes.count(it => it == 'M') == 550
+  expect tab.texts(css(".station.for-qhatu .count")) == ["640 waiting"]
+}

@@ -1,5 +1,5 @@
 import test_tabs { css, wait }
-import ../helpers { open_console, run_until, text_of }
+import ../helpers { cabin_places, open_console, run_until, text_of }
 
 with test_tabs
 
@@ -27,4 +27,27 @@ test "the diagram shows the wind, and counts down a pause" {
   wait(0.5s)
   expect text_of(tab, ".pause") == "Boarding at Alto Wayra. All stop for 15s."
   expect tab.count(css(".wheelchair")) == 0
+}
+
+test "a wheelchair user boards at the chosen station, and the rope stops with a cabin in it" {
+  (station, x, y) = each(
+    (Station.wayra, 140.0, 116.0),
+    (Station.mirador, 387.5, 188.5),
+    (Station.qhatu, 635.0, 251.0),
+    (Station.gradas, 882.5, 303.5),
+  )
+  tab = open_console()
+  tab.click("Wheelchair")
+  tab.click("At {station.label}")
+  expect tab.count(css(".for-{station.name} .wheelchair")) == 1
+  tab.click("Start the rush")
+  wait(0.5s)
+  expect text_of(tab, ".pause") == "Boarding at {station.label}. All stop for 6s."
+  expect tab.is_visible("Rope paused for a wheelchair at {station.label}")
+
+  place = "translate({x.to_fixed(1)} {y.to_fixed(1)})"
+  expect tab.attribute(css(".station.for-{station.name}"), "transform") == place
+  expect cabin_places(tab).has("{place} scale(1.00)")
+  ring = ["cx", "cy"].map(name => (tab.attribute(css(".boarding"), name) else "").to_float())
+  expect ring == [some(x), some(y + 30.0)]
 }

@@ -34,3 +34,11 @@ test "the forecast is on the chart before the morning starts" {
   expect tab.attribute(css(".chart .wind rect"), "x") == "312"
   expect tab.attribute(css(".chart .wind rect"), "width") == "72"
 }
+
+test "another morning has its own forecast" {
+  tab = open_console()
+  tab.click(css(".morning"))
+  tab.click("August winds")
+  expect text_of(tab, ".chart .wind") == "Stiff breeze | Strong wind | Gale"
+  expect text_of(tab, ".chart .transfer") == "+50 riders | +50 riders"
+}

@@ -60,3 +60,10 @@ test "a pattern has from one to twelve cabins" {
   for _ in 0..20 { pattern.shrink() }
   expect pattern.cabins.size == 1
 }
+
+test "a cabin is added or removed at the end" {
+  var pattern = Pattern([:mirador, :qhatu, :gradas])
+  pattern.shrink()
+  pattern.grow()
+  expect pattern.cabins == [:mirador, :qhatu, :wayra]
+}
