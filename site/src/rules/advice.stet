@@ -27,6 +27,7 @@ pub fn suggest(line: Line, now: Int) -> Pattern {
   }
 
   cabins = share_out(line, now)
+  prove every at in cabins { at == :wayra or not line.platform(at).queue.is_empty() }
   if cabins.all(station => station == :wayra) { all_open } else { Pattern(spread(cabins)) }
 }
 
