@@ -43,6 +43,14 @@ test "added riders wait from when they're added" {
   expect shift.line.platform(:qhatu).total_wait(shift.now) == before
 }
 
+test "a morning with an added crowd has just 80 more riders" {
+  var plain = Shift(:ordinary), crowded = Shift(:ordinary)
+  crowded.cause(:crowd)
+  plain.run(3600)
+  crowded.run(3600)
+  expect crowded.line.entered - plain.line.entered == 80
+}
+
 type Troubles = List<(Trouble, u8)> where it.size <= 8
 
 test "whatever is added, a line that's run in the same way as another ends up the same" (
