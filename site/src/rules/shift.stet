@@ -79,6 +79,9 @@ pub fn Shift.tick(edit self, pattern: Pattern) {
 }
 
 pub fn Shift.cause(edit self, trouble: Trouble) {
+  // Trouble comes on top of a morning, and changes neither its weather nor who is still to come.
+  claim @morning == old @morning and @now == old @now and identical(@demand, old @demand)
+
   if @is_over() { return }
   match trouble {
     :gust => @gust_until = @now + gust_length

@@ -68,6 +68,24 @@ test "whatever is added, a line that's run in the same way as another ends up th
   }
 }
 
+test "added trouble brings its own riders, and changes nobody else's coming" (
+  morning: Morning,
+  troubles: Troubles,
+) {
+  var plain = Shift(morning), troubled = Shift(morning), added = [0, 0, 0, 0]
+  for (trouble, seconds) in troubles {
+    troubled.cause(trouble)
+    if trouble == :crowd { added[Int(Station.qhatu)] += 80 }
+    if trouble is :wheelchair(from) { added[Int(from)] += 1 }
+    plain.run(seconds)
+    troubled.run(seconds)
+    for at in origins {
+      more = troubled.line.platform(at).riders() - plain.line.platform(at).riders()
+      expect more == added[Int(at)]
+    }
+  }
+}
+
 test "a gust slows all three ropes for just two minutes" {
   var shift = Shift(:market)
   shift.run(each(0, minute))
