@@ -50,7 +50,13 @@ pub fn Demand.arrivals(edit self, now: Int) -> List<Rider> {
   riders
 }
 
-pub fn Demand.crowd(edit self, size: Int, now: Int) -> List<Rider> {
+// This has random numbers of its own, since using up the morning's would change who comes later.
+pub fn Demand.added_crowd(self, size: Int, now: Int) -> List<Rider> {
+  var spare = Demand { ..self, rng: random.new(now) }
+  spare.crowd(size, now)
+}
+
+fn Demand.crowd(edit self, size: Int, now: Int) -> List<Rider> {
   List.filled_by(size, _ => @rider(interchange, now))
 }
 

@@ -85,7 +85,7 @@ pub fn Shift.cause(edit self, trouble: Trouble) {
   if @is_over() { return }
   match trouble {
     :gust => @gust_until = @now + gust_length
-    :crowd => for rider in @demand.crowd(extra_crowd, @now) { @enter(rider) }
+    :crowd => for rider in @demand.added_crowd(extra_crowd, @now) { @enter(rider) }
     :wheelchair(from) => @enter(Rider { from, to: :centro, joined: @now, uses_wheelchair: true })
   }
 
