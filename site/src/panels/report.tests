@@ -41,3 +41,11 @@ test "the report gives the morning's figures, and leads on to the next" {
   expect text_of(tab, ".morning") == "August winds" and tab.is_visible("Start the rush")
   expect not tab.is_visible(role(:dialog))
 }
+
+test "on a phone, the report opens with the result in view" {
+  set_time_limit(120s)
+  tab = open_console()
+  tab.resize(390, 800)
+  run_until(tab, "08:00")
+  expect 0.0 < tab.bounding_box(css(".report h2")).y < 400.0
+}
