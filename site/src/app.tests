@@ -97,3 +97,20 @@ test "the picture starts by filling its frame from the top station, on any scree
     expect picture.width > frame.width - 1.0 and picture.height > frame.height - 1.0
   }
 }
+
+test "every dialog opens with its heading in view, on any screen" {
+  set_time_limit(120s)
+  tab = open_console()
+  for (time, opener) in [("07:01", "Help"), ("07:02", "Start over"), ("08:00", "See the report")] {
+    run_until(tab, time)
+    tab.press("escape")
+    for (width, height) in [(320, 480), (390, 800), (740, 320), (1280, 800)] {
+      tab.resize(width, height)
+      tab.click(opener)
+      heading = tab.bounding_box(css("dialog h2"))
+      expect heading.y > tab.bounding_box(css("dialog")).y
+      expect 0.0 < heading.y < F64(height) - heading.height
+      tab.press("escape")
+    }
+  }
+}
