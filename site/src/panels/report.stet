@@ -20,7 +20,7 @@ pub view Report(shift: Shift, on.close, on.begin: Morning) {
     <div class="stack">
       <hgroup>
         <p>"{shift.morning.label}: the rush is over"</p>
-        <h2>"The longest wait was {wait_text(own)}"</h2>
+        <h2 tabindex="-1" autofocus>"The longest wait was {wait_text(own)}"</h2>
         <Best morning={shift.morning}/>
       </hgroup>
       <p class="verdict">
@@ -37,7 +37,7 @@ pub view Report(shift: Shift, on.close, on.begin: Morning) {
         </small>
       }
       <footer class="row">
-        <button class="ghost" autofocus on.click={on.close()}>"Look at the line"</button>
+        <button class="ghost" on.click={on.close()}>"Look at the line"</button>
         <button on.click={on.begin(next)}>"Next: {next.label}"</button>
         <button class="primary" on.click={on.begin(shift.morning)}>"Try again"</button>
       </footer>
