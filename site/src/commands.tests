@@ -10,3 +10,23 @@ test "P starts a morning that has just been chosen" {
   tab.press("p")
   expect tab.is_visible("Pause")
 }
+
+test "the keys work wherever Tab has put the focus" {
+  tab = open_console()
+  tab.focus("Help")
+  var stops = 0
+  while stops == 0 or not tab.is_focused("Help") {
+    for is_on in [true, false] {
+      tab.press("p")
+      tab.press("a")
+      expect tab.is_visible("Pause") == is_on and tab.is_checked("Autopilot") == is_on
+    }
+
+    tab.press("?")
+    tab.click("Back to the line")
+    tab.press("tab")
+    stops += 1
+  }
+
+  expect stops > 20
+}
