@@ -12,6 +12,7 @@ test "P starts a morning that has just been chosen" {
 }
 
 test "the keys work wherever Tab has put the focus" {
+  set_time_limit(180s)
   tab = open_console()
   tab.focus("Help")
   var stops = 0

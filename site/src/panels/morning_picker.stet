@@ -7,14 +7,15 @@ import ../console
 import ../rules/clock { time_text, wait_text }
 import ../rules/mornings { Morning }
 
+// This is a menu, since a Select keeps typed letters from the shortcuts even while it's closed.
 pub view MorningPicker() {
   current = console.shift.morning
 
-  <menus.Select class="morning" popup_label="Mornings">
-    view label() { {current.label} }
+  <menus.Menu class="morning" popup_label="Mornings">
+    view label() { {current.label}<Icon name={icons.chevron_down}/> }
     for morning in Morning.all {
-      <menus.Option
-        selected={morning == current}
+      <menus.RadioItem
+        checked={morning == current}
         aria-label={morning.label}
         on.click={if morning != current { ask_to_begin(morning) }}
       >
@@ -23,9 +24,9 @@ pub view MorningPicker() {
           <small class="muted">{morning.outlook}</small>
           <Best morning={morning}/>
         </span>
-      </menus.Option>
+      </menus.RadioItem>
     }
-  </menus.Select>
+  </menus.Menu>
   <button
     class="icon"
     aria-label="Start over"
