@@ -31,3 +31,12 @@ test "the keys work wherever Tab has put the focus" {
 
   expect stops > 20
 }
+
+test "holding P a moment too long still pauses the line" {
+  tab = open_console()
+  tab.click("Start the rush")
+  tab.key_down("p")
+  tab.key_repeat("p")
+  tab.key_up("p")
+  expect tab.is_visible("Start the rush")
+}
