@@ -40,3 +40,18 @@ test "holding P a moment too long still pauses the line" {
   tab.key_up("p")
   expect tab.is_visible("Start the rush")
 }
+
+test "holding any key does just what tapping it does" {
+  key = commands[each(0..commands.size)].keys
+  tab = open_console()
+  tab.click("Crowd")
+  tab.click("Cabin 1: Open")
+  before = tab.screen()
+  tab.key_down(key)
+  tapped = tab.screen()
+  expect tapped != before
+  for _ in 0..3 {
+    tab.key_repeat(key)
+    expect tab.screen() == tapped
+  }
+}
