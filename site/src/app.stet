@@ -27,7 +27,9 @@ view Page() {
 
   <main
     class="console dark"
-    on.keydown={if @keys.press(event, commands) is some(chosen) { perform(chosen) }}
+    on.keydown={
+      if @keys.press(event, commands) is some(chosen) and not event.repeat { perform(chosen) }
+    }
   >
     <Header/>
     <Diagram shift={console.shift} part_second={console.part_second}/>
