@@ -44,3 +44,11 @@ test "cabins leave by the pattern, starting with the one that's marked as next" 
   // Ten have left, which is once through the pattern and two more.
   expect tab.name_of(css(".pattern .next")) == "Cabin 2: Open"
 }
+
+test "opening all of five cabins leaves five" {
+  tab = open_console()
+  for _ in 0..3 { tab.click("Remove the last cabin") }
+  tab.click("Cabin 2: Open")
+  tab.click("Open all")
+  expect text_of(tab, ".pattern .cabins small") == "Open | Open | Open | Open | Open"
+}
