@@ -52,3 +52,37 @@ test "opening all of five cabins leaves five" {
   tab.click("Open all")
   expect text_of(tab, ".pattern .cabins small") == "Open | Open | Open | Open | Open"
 }
+
+type Edit = add | remove | press(u8) | open_all
+type Edits = List<Edit> where it.size <= 8
+
+test "each edit changes just what it says, and keeps the rest of the pattern" (edits: Edits) {
+  set_time_limit(180s)
+  names = ["Open", "Mirador", "Qhatu", "Gradas"]
+  tab = open_console()
+  var presses = List.filled(8, 0)
+  for step in edits {
+    match step {
+      :add if presses.size < 12 => {
+        tab.click("Add a cabin")
+        presses.push(0)
+      }
+      :remove if presses.size > 1 => {
+        tab.click("Remove the last cabin")
+        _ = presses.pop()
+      }
+      :add | :remove => continue
+      :press(number) => {
+        place = Int(number) % presses.size
+        tab.click("Cabin {place + 1}: {names[presses[place] % 4]}")
+        presses[place] += 1
+      }
+      :open_all => {
+        tab.press("o")
+        presses.fill(0)
+      }
+    }
+
+    expect tab.texts(css(".pattern .cabins small")) == presses.map(count => "{names[count % 4]}")
+  }
+}
