@@ -53,7 +53,7 @@ pub fn remove_cabin() {
 
 pub fn open_all() {
   set_following(false)
-  @own_pattern = all_open
+  @own_pattern.open_all()
 }
 
 pub fn take_suggestion() { @own_pattern = @shift.suggestion }

@@ -64,11 +64,11 @@ test "each edit changes just what it says, and keeps the rest of the pattern" (e
   for step in edits {
     match step {
       :add if presses.size < 12 => {
-        tab.click("Add a cabin")
+        tab.click(role(:button, "Add a cabin"))
         presses.push(0)
       }
       :remove if presses.size > 1 => {
-        tab.click("Remove the last cabin")
+        tab.click(role(:button, "Remove the last cabin"))
         _ = presses.pop()
       }
       :add | :remove => continue

@@ -42,6 +42,8 @@ pub fn Pattern.shrink(edit self) {
   if @can_shrink() { @cabins.truncate(@cabins.size - 1) }
 }
 
+pub fn Pattern.open_all(edit self) { @cabins.fill(:wayra) }
+
 // Gives one cabin to the next station down, or opens it again after the last.
 pub fn Pattern.cycle(edit self, place: Int) {
   @cabins[place] = origins[(Int(@cabins[place]) + 1) % origins.size]
