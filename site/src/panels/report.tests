@@ -49,3 +49,12 @@ test "on a phone, the report opens with the result in view" {
   run_until(tab, "08:00")
   expect 0.0 < tab.bounding_box(css(".report h2")).y < 400.0
 }
+
+test "the run button has the focus again when the report at 08:00 is closed" {
+  set_time_limit(120s)
+  tab = open_console()
+  tab.press_in("Start the rush", "enter")
+  wait(61s)
+  tab.press("escape")
+  expect tab.is_focused("See the report")
+}
