@@ -58,3 +58,20 @@ test "the run button has the focus again when the report at 08:00 is closed" {
   tab.press("escape")
   expect tab.is_focused("See the report")
 }
+
+test "every way out of the report gives the focus back to the run button" {
+  set_time_limit(180s)
+  tab = open_console()
+  tab.focus(css(".run"))
+  for way_out in ["Look at the line", "Try again", "Next: August winds"] {
+    if tab.is_visible("Start the rush") {
+      tab.press("enter")
+      wait(61s)
+      tab.press("escape")
+    }
+
+    tab.press_in("See the report", "enter")
+    tab.press_in(way_out, "enter")
+    expect tab.is_focused(css(".run"))
+  }
+}
