@@ -19,15 +19,21 @@ pub view Controls() {
   </div>
 }
 
+// It stays one button when the morning ends, so that the report can give it back the focus.
 view RunButton() {
-  if console.shift.is_over() {
-    <button class="primary run" on.click={console.show_report(true)}>"See the report"</button>
-  } else {
-    <button class="primary run" on.click={console.toggle_running()}>
+  is_over = console.shift.is_over()
+
+  <button
+    class="primary run"
+    on.click={if is_over { console.show_report(true) } else { console.toggle_running() }}
+  >
+    if is_over {
+      "See the report"
+    } else {
       <Icon name={if console.is_running { icons.pause } else { icons.play }}/>
       {run_label(console.is_running, console.shift.has_begun())}
-    </button>
-  }
+    }
+  </button>
 }
 
 table run_label(is_running: Bool, has_begun: Bool) -> Str {
