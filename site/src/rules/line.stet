@@ -73,6 +73,14 @@ spec fn at_their_stops(cabins: [Cabin], moved: Rope, count: Int) -> Int {
   })
 }
 
+spec fn keeps_worst_waits(before: [Platform], after: [Platform], now: Int) -> Bool {
+  every at, platform in before {
+    every wait: Int {
+      after[at].has_had_wait(wait, now) == platform.has_had_wait(wait, now)
+    }
+  }
+}
+
 spec fn waiting_on(platforms: [Platform]) -> Int { platforms.sum(platform => platform.queue.size) }
 
 spec fn riding_in(cabins: [Cabin]) -> Int { cabins.sum(cabin => cabin.riders.size) }
@@ -148,6 +156,9 @@ pub fn Line.run(edit self, now: Int, wind: Wind, pattern: Pattern) {
   claim @finished - old @finished
     == if arrives { at_their_stops(old @cabins, @rope, cabin_count) } else { 0 }
 
+  // Boarding leaves each station's worst wait of the morning as it was.
+  claim keeps_worst_waits(old @platforms, @platforms, now)
+
   // A pause starts just when a wheelchair user gets in, and is 30 seconds however many do.
   claim @rope.seconds_paused == 30 or @rope.seconds_paused == max(old @rope.seconds_paused - 1, 0)
   claim (@rope.seconds_paused == 30) == any number in 0..cabin_count {
@@ -162,6 +173,7 @@ pub fn Line.run(edit self, now: Int, wind: Wind, pattern: Pattern) {
       invariant are_at_their_stations(@platforms)
       invariant @entered == waiting_on(@platforms) + riding_in(@cabins) + @finished
       invariant @rope.meters_run == moved.meters_run
+      invariant keeps_worst_waits(old @platforms, @platforms, now)
       invariant every done in 0..number { is_on_its_way(@cabins[done], moved.place(done)) }
       invariant every done in 0..number {
         keeps_reservation(old @cabins[done], @cabins[done], moved.place(done))
@@ -223,6 +235,10 @@ fn serve(
   claim platform.queue.size + cabin.riders.size + result.finished
     == old platform.queue.size + old cabin.riders.size
   claim every rider in platform.queue { rider.from == station }
+  claim every wait: Int {
+    platform.has_had_wait(wait, now) == (old platform).has_had_wait(wait, now)
+  }
+
   claim is_on_its_way(cabin, station.meters) and keeps_reservation(old cabin, cabin, station.meters)
 
   if station == :wayra { cabin = Cabin(reserved_for: reservation) }

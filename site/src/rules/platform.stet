@@ -29,6 +29,7 @@ pub fn Platform.new() -> Platform { Platform {} }
 pub fn Platform.join(edit self, rider: Rider) {
   claim @queue == joined_by(old @queue, rider)
   claim is_permutation(@queue, old @queue + [rider])
+  claim identical(self, Platform { ..old self, queue: @queue })
 
   place = if rider.uses_wheelchair { @wheelchairs() } else { @queue.size }
   @queue.insert(place, rider)
@@ -51,6 +52,9 @@ pub fn Platform.load(edit self, edit cabin: Cabin, now: Int) -> Bool {
   // Boarding neither drops anyone's wait from the morning's figures, nor counts it twice.
   claim @riders() == old @riders() and @total_wait(now) == old @total_wait(now)
   claim @worst_wait(now) == old @worst_wait(now)
+  claim every wait: Int {
+    @has_had_wait(wait, now) == (old self).has_had_wait(wait, now)
+  }
 
   riders = cabin.board(edit @queue)
   @boarded += riders.size
@@ -67,7 +71,16 @@ pub fn Platform.longest_wait(self, now: Int) -> Int {
 }
 
 // The longest wait of the morning, whether or not it's over.
-pub fn Platform.worst_wait(self, now: Int) -> Int { max(@longest_past_wait, @longest_wait(now)) }
+pub fn Platform.worst_wait(self, now: Int) -> Int {
+  claim every wait: Int { (wait <= result) == @has_had_wait(wait, now) }
+
+  max(@longest_past_wait, @longest_wait(now))
+}
+
+// Someone has waited at least this long here, whether or not they've boarded since.
+pub spec fn Platform.has_had_wait(self, wait: Int, now: Int) -> Bool {
+  wait <= max(@longest_past_wait, 0) or any rider in @queue { wait <= now - rider.joined }
+}
 
 // All of the morning's waits added up, whether or not they're over.
 pub fn Platform.total_wait(self, now: Int) -> Int { @past_waits + total_wait(@queue, now) }

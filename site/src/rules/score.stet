@@ -8,6 +8,10 @@ pub fn worst_wait(line: Line, now: Int) -> Int {
     every rider in line.platform(station).queue { now - rider.joined <= result }
   }
 
+  // It's the worst station's figure, so a wait that's over counts too.
+  claim every station in origins { line.platform(station).worst_wait(now) <= result }
+  claim any station in origins { line.platform(station).worst_wait(now) == result }
+
   origins.map(station => line.platform(station).worst_wait(now)).max() else 0
 }
 
