@@ -20,6 +20,9 @@ import ./rules/shift { Shift }
 // Whatever the page does, a rider who enters one of a shift's three lines enters them all.
 claim never uses Line.enter except [Shift.enter]
 
+// Nor can one line be run on without the other two.
+claim never uses Line.run except [Shift.tick]
+
 var shows_help = false
 
 view Page() {

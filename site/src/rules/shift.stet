@@ -42,6 +42,17 @@ spec fn has_run_in(before: Line, after: Line, wind: Wind) -> Bool {
   after.rope.meters_run == before.rope.meters_run + before.rope.next_move(wind)
 }
 
+// A cabin that has just come round to the top has the reservation that this pattern gives it.
+spec fn has_followed(before: Line, after: Line, pattern: Pattern) -> Bool {
+  every number, cabin in after.cabins {
+    if after.rope.meters_run != before.rope.meters_run and after.rope.place(number) == 0 {
+      cabin.reserved_for == pattern.reservation(after.rope.meters_run / 60)
+    } else {
+      true
+    }
+  }
+}
+
 pub fn Shift.new(morning: Morning) -> Shift {
   var shift = Shift { morning, demand: Demand(morning) }
   for _ in 0..warm_up { shift.tick(all_open) }
@@ -64,6 +75,9 @@ pub fn Shift.tick(edit self, pattern: Pattern) {
       and has_run_in(old @unreserved, @unreserved, old @wind())
       and has_run_in(old @advised, @advised, old @wind())
   }
+
+  // The controller's pattern is the one that their own line runs.
+  claim has_followed(old @line, @line, pattern)
 
   if @is_over() { return }
   wind = @wind()

@@ -22,6 +22,15 @@ test "a morning has the same riders whatever the pattern, and stops at eight" {
   expect busy.unreserved == idle.line and busy.line != idle.line
 }
 
+test "everyone who turns up in a morning is let onto their platform" (morning: Morning) {
+  var shift = Shift(morning), street = Demand(morning), due = List<Rider>()
+  shift.run(3600)
+  for time in rush_start - 299..=rush_end { due.append(street.arrivals(time)) }
+  for at in origins {
+    expect shift.line.platform(at).riders() == due.count(rider => rider.from == at)
+  }
+}
+
 test "an added crowd or wheelchair user joins the queue on all three lines" (from: Origin) {
   var shift = Shift(:ordinary)
   before = shift.line.entered
