@@ -121,6 +121,7 @@ pub fn Line.enter(edit self, rider: Rider) {
 pub fn Line.run(edit self, now: Int, wind: Wind, pattern: Pattern) {
   // Every cabin moves by the same distance, and so they all stop together.
   spec distance = old @rope.next_move(wind)
+  claim @rope.meters_run == old @rope.meters_run + distance
   claim every number in 0..cabin_count {
     @rope.place(number) == ((old @rope).place(number) + distance) % rope.length
   }

@@ -82,7 +82,14 @@ pub fn Shift.tick(edit self, pattern: Pattern) {
   if @is_over() { return }
   wind = @wind()
   @now += 1
-  for rider in @demand.arrivals(@now) { @enter(rider) }
+  for rider in @demand.arrivals(@now) {
+    invariant identical(@line.rope, old @line.rope)
+    invariant identical(@unreserved.rope, old @unreserved.rope)
+    invariant identical(@advised.rope, old @advised.rope)
+
+    @enter(rider)
+  }
+
   @line.run(@now, wind, pattern)
   @unreserved.run(@now, wind, all_open)
   @advised.run(@now, wind, @advised_pattern)
