@@ -1,5 +1,7 @@
 import test_tabs { css, wait }
-import ./helpers { cabin_places, evenly_spaced, open_console, text_of }
+import ./helpers {
+  cabin_places, evenly_spaced, my_five, open_console, set_my_five, shown_pattern, text_of,
+}
 import ./rules/clock { wait_text }
 import ./rules/pattern { Pattern }
 import ./rules/stations { origins }
@@ -43,4 +45,12 @@ test "the morning doesn't go by in a hidden tab" {
   tab.show()
   wait(1.5s)
   expect text_of(tab, ".clock") == "07:02"
+}
+
+test "pressing A twice leaves my pattern as it was" {
+  tab = open_console()
+  set_my_five(tab)
+  tab.press("a")
+  tab.press("a")
+  expect shown_pattern(tab) == my_five
 }

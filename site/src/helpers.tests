@@ -1,4 +1,4 @@
-import test_tabs { BrowserTab, css, open_tab, wait }
+import test_tabs { BrowserTab, css, open_tab, role, wait }
 import ./diagram/layout
 
 // At four frames a second and the fastest pace, each frame is 15 seconds on the line.
@@ -10,6 +10,16 @@ pub fn open_console() -> BrowserTab {
 }
 
 pub fn text_of(tab: BrowserTab, selector: Str) -> Text { tab.texts(css(selector)).join(" | ") }
+
+pub fn shown_pattern(tab: BrowserTab) -> List<Text> { tab.texts(css(".pattern .cabins small")) }
+
+pub const my_five: List<Text> = ["Open", "Mirador", "Open", "Qhatu", "Open"]
+
+// This starts from eight open cabins.
+pub fn set_my_five(tab: BrowserTab) {
+  for _ in 0..3 { tab.click(role(:button, "Remove the last cabin")) }
+  for cabin in ["2: Open", "4: Open", "4: Mirador"] { tab.click("Cabin {cabin}") }
+}
 
 pub fn cabin_places(tab: BrowserTab) -> List<Text?> {
   List.filled_by(48, at => tab.attribute(css(".on-rope > :nth-child({at + 1})"), "transform"))
