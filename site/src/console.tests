@@ -1,10 +1,10 @@
-import test_tabs { css, wait }
+import test_tabs { BrowserTab, css, role, wait }
 import ./helpers {
   cabin_places, evenly_spaced, my_five, open_console, set_my_five, shown_pattern, text_of,
 }
 import ./rules/clock { wait_text }
 import ./rules/pattern { Pattern }
-import ./rules/stations { origins }
+import ./rules/stations { midway, origins }
 
 with test_tabs
 
@@ -53,4 +53,61 @@ test "pressing A twice leaves my pattern as it was" {
   tab.press("a")
   tab.press("a")
   expect shown_pattern(tab) == my_five
+}
+
+type Step = autopilot | take_suggestion | open_all | add_cabin | crowd | run | start_over
+type Steps = List<Step> where it.size <= 10
+
+fn suggested_pattern(tab: BrowserTab) -> List<Text> {
+  List.filled_by(tab.count(css(".suggestion .cabins > *")), place => {
+    cabin = ".suggestion .cabins > :nth-child({place + 1})"
+    station = midway.first_where(it => tab.count(css("{cabin}.for-{it.name}")) == 1)
+    "{station?.label else "Open"}"
+  })
+}
+
+test "my own pattern changes only when I edit it or take a suggestion" (steps: Steps) {
+  set_time_limit(180s)
+  tab = open_console()
+  set_my_five(tab)
+  var mine = copy my_five, is_on = false
+  for step in steps {
+    shown = shown_pattern(tab)
+    match step {
+      :autopilot => {
+        tab.press("a")
+        is_on = not is_on
+      }
+      :take_suggestion => {
+        tab.press("s")
+        if not is_on { mine = suggested_pattern(tab) }
+      }
+      :open_all => {
+        tab.press("o")
+        mine = shown.map(_ => "Open")
+        is_on = false
+      }
+      :add_cabin => if shown.size < 12 {
+        tab.click(role(:button, "Add a cabin"))
+        mine = shown + ["Open"]
+        is_on = false
+      }
+      :crowd => tab.click("Crowd")
+      :run => {
+        tab.press("p")
+        wait(1s)
+        tab.press("p")
+      }
+      :start_over => if tab.is_enabled(role(:button, "Start over")) {
+        tab.click(role(:button, "Start over"))
+        if tab.is_visible("Leave") { tab.click("Leave") }
+      }
+    }
+
+    expect tab.is_checked("Autopilot") == is_on
+    expect shown_pattern(tab) == if is_on { suggested_pattern(tab) } else { mine }
+  }
+
+  if is_on { tab.click("Autopilot") }
+  expect shown_pattern(tab) == mine
 }
