@@ -1,7 +1,7 @@
 // What the page knows, and everything that the controller can do to it.
 import ./bests
 import ./rules/mornings { Morning }
-import ./rules/pattern { all_open }
+import ./rules/pattern { Pattern, all_open }
 import ./rules/shift { Shift, Trouble }
 
 // Seconds on the line for each second of real time.
@@ -36,33 +36,27 @@ pub fn begin(morning: Morning) {
 
 pub fn cause(trouble: Trouble) { @shift.cause(trouble) }
 
-pub fn cycle_cabin(place: Int) {
-  set_following(false)
-  @own_pattern.cycle(place)
+pub fn cycle_cabin(place: Int) { edit_pattern(it => it.cycle(place)) }
+
+pub fn add_cabin() { edit_pattern(it => it.grow()) }
+
+pub fn remove_cabin() { edit_pattern(it => it.shrink()) }
+
+pub fn open_all() { edit_pattern(it => it.open_all()) }
+
+// An edit starts from the pattern that's shown, even if that's the autopilot's.
+fn edit_pattern(change: fn(edit Pattern)) {
+  var edited = @pattern
+  change(edit edited)
+  @own_pattern = edited
+  @is_following = false
 }
 
-pub fn add_cabin() {
-  set_following(false)
-  @own_pattern.grow()
+pub fn take_suggestion() {
+  if not @is_following { @own_pattern = @shift.suggestion }
 }
 
-pub fn remove_cabin() {
-  set_following(false)
-  @own_pattern.shrink()
-}
-
-pub fn open_all() {
-  set_following(false)
-  @own_pattern.open_all()
-}
-
-pub fn take_suggestion() { @own_pattern = @shift.suggestion }
-
-// The controller takes over from whatever pattern the autopilot was running.
-pub fn set_following(is_on: Bool) {
-  @own_pattern = @pattern
-  @is_following = is_on
-}
+pub fn set_following(is_on: Bool) { @is_following = is_on }
 
 task keep_time {
   run while @is_running

@@ -26,11 +26,11 @@ test "the autopilot takes each suggestion, until the controller changes a cabin"
   expect tab.count(css(".pattern .cabins button")) == 11
 }
 
-test "switching the autopilot off keeps its last pattern" {
+test "switching the autopilot off drops its last pattern for my own" {
   tab = open_console()
   tab.click("Autopilot")
   run_until(tab, "07:14")
-  last = text_of(tab, ".pattern .summary")
+  expect text_of(tab, ".pattern .summary").starts_with("Reserves")
   tab.click("Autopilot")
-  expect text_of(tab, ".pattern .summary") == last and last.starts_with("Reserves")
+  expect text_of(tab, ".pattern .summary") == "Every cabin is open to riders at the top."
 }
