@@ -1,4 +1,4 @@
-import test_tabs { css, wait }
+import test_tabs { BrowserTab, css, wait }
 import ../helpers { cabin_places, open_console, run_until, text_of }
 
 with test_tabs
@@ -50,4 +50,21 @@ test "a wheelchair user boards at the chosen station, and the rope stops with a 
   expect cabin_places(tab).has("{place} scale(1.00)")
   ring = ["cx", "cy"].map(name => (tab.attribute(css(".boarding"), name) else "").to_float())
   expect ring == [some(x), some(y + 30.0)]
+}
+
+fn add_wheelchairs(tab: BrowserTab, stations: [Station]) {
+  for station in stations {
+    tab.click("Wheelchair")
+    tab.click("At {station.label}")
+  }
+}
+
+test "a pause that Mirador and Gradas share names and rings both" {
+  tab = open_console()
+  add_wheelchairs(tab, [:gradas, :mirador])
+  tab.click("Start the rush")
+  wait(0.5s)
+  expect text_of(tab, ".pause") == "Boarding at Mirador and Gradas. All stop for 6s."
+  expect tab.count(css(".boarding")) == 2
+  expect tab.is_visible("Rope paused for a wheelchair at Mirador and Gradas")
 }
