@@ -1,5 +1,6 @@
 import test_tabs { BrowserTab, css, wait }
 import ../helpers { cabin_places, open_console, run_until, text_of }
+import ../rules/stations { origins }
 
 with test_tabs
 
@@ -67,4 +68,33 @@ test "a pause that Mirador and Gradas share names and rings both" {
   expect text_of(tab, ".pause") == "Boarding at Mirador and Gradas. All stop for 6s."
   expect tab.count(css(".boarding")) == 2
   expect tab.is_visible("Rope paused for a wheelchair at Mirador and Gradas")
+}
+
+test "any pause names and rings just its own stations, once each from the top, until it ends" {
+  set_time_limit(120s)
+  stations = origins.filter(_ => each(true, false))
+  if stations.is_empty() { return }
+  names = match stations.map(it => "{it.label}") {
+    [a, b, c, d] => "{a}, {b}, {c} and {d}"
+    [a, b, c] => "{a}, {b} and {c}"
+    [a, b] => "{a} and {b}"
+    else => "{stations[0].label}"
+  }
+
+  tab = open_console()
+  add_wheelchairs(tab, stations.reversed() + [stations[0]])
+  tab.click("Start the rush")
+  for seconds in [21, 6] {
+    wait(250ms)
+    expect text_of(tab, ".pause") == "Boarding at {names}. All stop for {seconds}s."
+    expect tab.is_visible("Rope paused for a wheelchair at {names}")
+    expect tab.count(css(".boarding")) == stations.size
+    for station in stations {
+      x = "{layout.station_point(station).x}".replace(".0", "")
+      expect tab.count(css(".boarding[cx='{x}']")) == 1
+    }
+  }
+
+  wait(250ms)
+  expect tab.count(css(".pause, .boarding")) == 0 and tab.is_visible("Calm, rope at 5 m/s")
 }
