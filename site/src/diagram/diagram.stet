@@ -41,8 +41,8 @@ view Picture(shift: Shift, part_second: F64) {
     }
     <path class="rope" d={layout.rope_path()}/>
     <Cabins line={shift.line} lead={part_second * F64(shift.line.rope.next_move(shift.wind()))}/>
-    if shift.line.paused_at is some(station) {
-      <PauseNotice station={station} seconds={shift.line.rope.seconds_paused}/>
+    if shift.line.rope.is_paused() {
+      <PauseNotice stations={shift.line.paused_at} seconds={shift.line.rope.seconds_paused}/>
     }
   </svg>
 }

@@ -5,7 +5,7 @@ import ../rules/clock { minute }
 import ../rules/demand { interchange }
 import ../rules/mornings { Crowd }
 import ../rules/rope { Wind }
-import ../rules/stations { Station }
+import ../rules/stations { Station, names_of }
 import ./layout { Point }
 
 // How long a crowd can be seen coming, in seconds.
@@ -40,14 +40,19 @@ pub view ConnectingLine(coming: Crowd?, time: F64) {
   </g>
 }
 
-pub view PauseNotice(station: Station, seconds: Int) {
-  <g class="pause" transform="translate({layout.width / 2.0} 16)">
-    <rect x="-190" width="380" height="36" rx="18"/>
-    <svg x="-176" y="7" width="22" height="22"><Icon name={icons.accessibility}/></svg>
-    <text x="-144" y="23">"Boarding at {station.label}. All stop for {seconds}s."</text>
+pub view PauseNotice(stations: [Station], seconds: Int) {
+  names = names_of(stations)
+
+  // SVG can't fit a box to its text, so this allows for a wide font.
+  width = 300.0 + 9.0 * F64(names.size)
+
+  <g class="pause" transform="translate({(layout.width - width) / 2.0} 16)">
+    <rect width={width} height="36" rx="18"/>
+    <svg x="14" y="7" width="22" height="22"><Icon name={icons.accessibility}/></svg>
+    <text x="46" y="23">"Boarding at {names}. All stop for {seconds}s."</text>
   </g>
-
-  center = layout.station_point(station).moved(0.0, 30.0)
-
-  <circle class="boarding" cx={center.x} cy={center.y} r="31"/>
+  for station in stations {
+    center = layout.station_point(station).moved(0.0, 30.0)
+    <circle class="boarding" cx={center.x} cy={center.y} r="31"/>
+  }
 }

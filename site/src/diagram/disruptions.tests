@@ -98,3 +98,15 @@ test "any pause names and rings just its own stations, once each from the top, u
   wait(250ms)
   expect tab.count(css(".pause, .boarding")) == 0 and tab.is_visible("Calm, rope at 5 m/s")
 }
+
+test "the notice fits inside its box, clear of the top station's sign" {
+  set_time_limit(120s)
+  tab = open_console()
+  add_wheelchairs(tab, Station.all[..each(1..=4)])
+  tab.click("Start the rush")
+  wait(250ms)
+  (text, box) = (tab.bounding_box(css(".pause > text")), tab.bounding_box(css(".pause > rect")))
+  expect box.x < text.x and text.x + text.width < box.x + box.width - 8.0
+  sign = tab.bounding_box(css(".for-wayra .sign"))
+  expect sign.x + sign.width < box.x
+}

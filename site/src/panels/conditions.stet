@@ -4,7 +4,7 @@ import widgets/menus
 import ../console
 import ../rules/clock { time_text }
 import ../rules/shift { Shift, extra_crowd }
-import ../rules/stations { origins }
+import ../rules/stations { names_of, origins }
 
 pub view Conditions() {
   <section class="card stack conditions">
@@ -51,8 +51,8 @@ view TroubleButtons(is_over: Bool) {
 }
 
 fn rope_news(shift: Shift) -> Text {
-  if shift.line.paused_at is some(station) {
-    return "Rope paused for a wheelchair at {station.label}"
+  if shift.line.rope.is_paused() {
+    return "Rope paused for a wheelchair at {names_of(shift.line.paused_at)}"
   }
 
   "{shift.wind().label}, rope at {shift.wind().speed} m/s"

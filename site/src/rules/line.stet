@@ -13,8 +13,8 @@ pub type Line {
   platforms: List<Platform> = List.filled(Station.all.size, Platform()),
   pub readonly entered: Int = 0,
   pub readonly finished: Int = 0,
-  // Where a wheelchair is being loaded, for as long as that pauses the rope.
-  pub readonly paused_at: Station? = none,
+  // Where wheelchairs are being loaded, from the top down, for as long as that pauses the rope.
+  pub readonly paused_at: List<Station> = [],
 }
   claim @cabins.size == cabin_count and @platforms.size == Station.all.size
   claim are_at_their_stations(@platforms)
@@ -23,7 +23,7 @@ pub type Line {
   // Nobody is carried past their stop, and no reservation outlasts its station.
   claim every number in 0..cabin_count { is_on_its_way(@cabins[number], @rope.place(number)) }
   // The rope is never paused without a reason to show, or for longer than one boarding takes.
-  claim (@paused_at is not none) == (@rope.seconds_paused > 0) and @rope.seconds_paused <= 30
+  claim @paused_at.is_empty() == (@rope.seconds_paused == 0) and @rope.seconds_paused <= 30
 
 spec fn are_at_their_stations(platforms: [Platform]) -> Bool {
   every at, platform in platforms {
@@ -197,8 +197,8 @@ pub fn Line.run(edit self, now: Int, wind: Wind, pattern: Pattern) {
         }
       }
 
-      invariant @rope.seconds_paused == if @paused_at is none { 0 } else { 30 }
-      invariant (@paused_at is not none)
+      invariant @rope.seconds_paused == if @paused_at.is_empty() { 0 } else { 30 }
+      invariant (not @paused_at.is_empty())
         == any done in 0..number { has_new_wheelchair(@cabins[done], moved.place(done)) }
       invariant @finished == old @finished + at_their_stops(old @cabins, moved, number)
 
@@ -207,12 +207,12 @@ pub fn Line.run(edit self, now: Int, wind: Wind, pattern: Pattern) {
       @finished += visit.finished
       if visit.took_wheelchair {
         @rope.pause(wheelchair_pause)
-        @paused_at = station
+        @paused_at = Station.all.filter(it => it == station or @paused_at.has(it))
       }
     }
   }
 
-  if not @rope.is_paused() { @paused_at = none }
+  if not @rope.is_paused() { @paused_at.clear() }
 }
 
 data Visit { finished: Int, took_wheelchair: Bool }

@@ -49,9 +49,9 @@ test "a wheelchair boarding pauses the rope for half a minute" {
   var bench = Bench {}
   bench.add(1, :qhatu, :centro, uses_wheelchair: true)
   bench.run_to(41)
-  expect bench.line.paused_at == :qhatu and bench.line.rope.meters_run == 60
+  expect bench.line.paused_at == [:qhatu] and bench.line.rope.meters_run == 60
   bench.run_to(43)
-  expect bench.line.paused_at is none and bench.line.rope.meters_run == 65
+  expect bench.line.paused_at.is_empty() and bench.line.rope.meters_run == 65
 }
 
 test "wheelchair users who board in the same second share one pause" {
@@ -131,7 +131,7 @@ fn Model.shift(edit self, plan: [Origin]) {
       @stations[here].past_waits.push(@now - rider.since)
       if rider.uses_wheelchair {
         @stopped_until = @now + 30
-        @stopped_for.push(here)
+        if not @stopped_for.has(here) { @stopped_for.push(here) }
       }
     }
   }
@@ -148,8 +148,7 @@ fn as_in_model(riders: [Rider]) -> List<ModelRider> {
 fn Model.expect_to_match(self, line: Line) {
   expect line.rope.meters_run == 60 * @sent + @meters_since_sent and line.finished == @finished
   expect line.rope.seconds_paused == max(@stopped_until - @now, 0)
-  expect (line.paused_at is not none) == (@now < @stopped_until)
-  if line.paused_at is some(station) { expect @stopped_for.has(Int(station)) }
+  expect line.paused_at.map(it => Int(it)) == if @now < @stopped_until { @stopped_for } else { [] }
 
   for place, car in @cabins {
     real = line.cabins[(place - @sent).floor_mod(48)]

@@ -23,6 +23,17 @@ pub fn Station.is_above(self, other: Station) -> Bool {
   @meters < other.meters
 }
 
+// Gives "Mirador, Qhatu and Gradas".
+pub fn names_of(stations: [Station]) -> Text {
+  var names = ""
+  for at, station in stations {
+    if at > 0 { names.add(if at == stations.size - 1 { " and " } else { ", " }) }
+    names.add(station.label)
+  }
+
+  names
+}
+
 pub fn station_at(meters: Int) -> Station? {
   claim every station: Station { (result == station) == (station.meters == meters) }
 
