@@ -1,4 +1,4 @@
-import test_tabs { css, wait }
+import test_tabs { BrowserTab, css, open_blank_tab, wait }
 import ../helpers { cabin_places, evenly_spaced, open_console, run_until, seconds_in }
 
 with test_tabs
@@ -53,4 +53,28 @@ test "a long queue's dots stop at the bottom of the picture, but its count is th
   )
   expect paths.join("").bytes.count(it => it == 'M') == 550
   expect tab.texts(css(".station.for-qhatu .count")) == ["640 waiting"]
+}
+
+fn open_at(width: Int, height: Int) -> BrowserTab {
+  tab = open_blank_tab()
+  tab.resize(width, height)
+  tab.visit("/")
+  tab
+}
+
+// The picture's place in its frame and its size, in whole pixels, once it has settled.
+fn framing(tab: BrowserTab) -> List<F64> {
+  wait(1s)
+  frame = tab.bounding_box(css(".diagram"))
+  picture = tab.bounding_box(css(".diagram svg[role=img]"))
+  [picture.x - frame.x, picture.y - frame.y, picture.width, picture.height].map(it => it.round())
+}
+
+test "a phone that's turned upright gets the picture that a fresh load would" {
+  set_time_limit(120s)
+  tab = open_at(800, 390)
+  tab.resize(390, 800)
+  turned = framing(tab)
+  tab.reload()
+  expect turned == framing(tab)
 }
