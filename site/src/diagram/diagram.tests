@@ -78,3 +78,18 @@ test "a phone that's turned upright gets the picture that a fresh load would" {
   tab.reload()
   expect turned == framing(tab)
 }
+
+test "going from any screen to any other gives the picture that a fresh load would" {
+  set_time_limit(180s)
+  screens = [(320, 480), (390, 800), (800, 390), (1280, 800)]
+  fresh = screens.map(it => framing(open_at(it.0, it.1)))
+  for from, first in screens {
+    tab = open_at(first.0, first.1)
+    for to, second in screens {
+      tab.resize(second.0, second.1)
+      expect framing(tab) == fresh[to]
+      tab.resize(first.0, first.1)
+      expect framing(tab) == fresh[from]
+    }
+  }
+}
