@@ -15,7 +15,26 @@ import ./scenery { Scenery }
 const readable_width = 880.0
 
 pub view Diagram(shift: Shift, part_second: F64) {
-  var zoom = first_zoom(Window.size().0)
+  var fitted = zoom_for(Window.size().0)
+  var zoom = @fitted
+  var is_set_by_hand = false
+
+  task follow_window {
+    run while not @is_set_by_hand
+
+    loop {
+      await Window.wait_for(["resize"])
+      @fitted = zoom_for(Window.size().0)
+      @zoom = @fitted
+    }
+  }
+
+  // This is remembered, since someone who zooms in and out again has chosen that zoom too.
+  task notice_hand {
+    run while @zoom != @fitted
+
+    @is_set_by_hand = true
+  }
 
   <div class="diagram">
     <Zoomable label="Diagram of the line" zoom={edit @zoom} fills={true}>
@@ -24,7 +43,7 @@ pub view Diagram(shift: Shift, part_second: F64) {
   </div>
 }
 
-fn first_zoom(window_width: Int) -> Zoom {
+fn zoom_for(window_width: Int) -> Zoom {
   scale = max(readable_width / F64(window_width), 1.0)
   Zoom(scale: scale, x: 0.5 / scale)
 }

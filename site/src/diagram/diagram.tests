@@ -93,3 +93,51 @@ test "going from any screen to any other gives the picture that a fresh load wou
     }
   }
 }
+
+fn drag_across(tab: BrowserTab, from: F64, to: F64) {
+  tab.finger_down(css(".diagram"), from, 100.0)
+  tab.finger_move(css(".diagram"), to, 100.0)
+  tab.finger_up()
+}
+
+type ByHand = zoom_in | zoom_in_and_out | show_all | drag
+
+test "a picture that I've zoomed or moved is left alone until a reload" {
+  set_time_limit(120s)
+  tab = open_at(800, 390)
+  match each(ByHand.zoom_in, :zoom_in_and_out, :show_all, :drag) {
+    :zoom_in => tab.click("Zoom in")
+    :zoom_in_and_out => for button in ["Zoom in", "Zoom out"] { tab.click(button) }
+    :show_all => tab.click("Show all")
+    :drag => drag_across(tab, 200.0, 160.0)
+  }
+
+  mine = framing(tab)
+  tab.resize(390, 800)
+
+  // The frame has gone from 768 pixels wide to 358.
+  expect (framing(tab)[2] - mine[2] * 358.0 / 768.0).abs() < 1.0
+  tab.resize(800, 390)
+  expect framing(tab) == mine
+
+  tab.reload()
+  tab.resize(390, 800)
+  expect framing(tab) == framing(open_at(390, 800))
+}
+
+test "a touch that moves nothing leaves the picture following the window" {
+  set_time_limit(120s)
+  fresh = framing(open_at(500, 800))
+  for width in [320, 360, 390, 800, 1280] {
+    tab = open_at(width, 800)
+    before = framing(tab)
+    tab.tap(css(".diagram"))
+    wait(1s)
+
+    // The picture is already against this edge.
+    drag_across(tab, 100.0, 200.0)
+    expect framing(tab) == before
+    tab.resize(500, 800)
+    expect framing(tab) == fresh
+  }
+}
