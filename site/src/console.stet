@@ -1,5 +1,6 @@
 // What the page knows, and everything that the controller can do to it.
 import ./bests
+import ./rules/choice { Choice }
 import ./rules/mornings { Morning }
 import ./rules/pattern { Pattern, all_open }
 import ./rules/shift { Shift, Trouble }
@@ -12,9 +13,10 @@ pub var pace = 20
 pub var is_running = false
 pub var shows_report = false
 
-var own_pattern = all_open
-pub var is_following = false
-pub live pattern = if @is_following { @shift.suggestion } else { @own_pattern }
+var choice = Choice(all_open)
+pub live is_following = @choice.is_following
+pub live pattern = @choice.in_force(@shift.suggestion)
+pub live taken_at_if_stale = @choice.taken_at_if_stale(@shift.suggestion, @shift.now)
 
 // How much of the next second has gone by, from 0 to 1.
 pub var part_second = 0.0
@@ -29,6 +31,7 @@ pub fn show_report(is_shown: Bool) { @shows_report = is_shown }
 
 pub fn begin(morning: Morning) {
   @shift = Shift(morning)
+  @choice.count_as_handmade()
   @part_second = 0.0
   @shows_report = false
   pause()
@@ -48,15 +51,12 @@ pub fn open_all() { edit_pattern(it => it.open_all()) }
 fn edit_pattern(change: fn(edit Pattern)) {
   var edited = @pattern
   change(edit edited)
-  @own_pattern = edited
-  @is_following = false
+  @choice = Choice(edited, is_following: false)
 }
 
-pub fn take_suggestion() {
-  if not @is_following { @own_pattern = @shift.suggestion }
-}
+pub fn take_suggestion() { @choice.take_suggestion(@shift.suggestion, @shift.now) }
 
-pub fn set_following(is_on: Bool) { @is_following = is_on }
+pub fn set_following(is_on: Bool) { @choice.set_following(is_on) }
 
 task keep_time {
   run while @is_running

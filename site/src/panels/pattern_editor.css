@@ -6,6 +6,12 @@
 /* The cabin that leaves next is underlined. */
 .cabins .next { box-shadow: 0 2px var(--foreground) }
 
+/* The warning's room is kept while it's empty, so that it moves nothing when it comes. */
+.stale { min-height: 1lh }
+@media (width < 30rem) {
+  .stale { min-height: 2lh }
+}
+
 svg { display: block; width: 100% }
 path { stroke: var(--muted-foreground); stroke-width: 2 }
 .body { fill: var(--station) }

@@ -1,6 +1,7 @@
 // The row of cabins in which the controller sets the pattern.
 import icons { Icon }
 import ../console
+import ../rules/clock { time_text }
 import ../rules/pattern { Pattern }
 import ../rules/stations { Station, midway }
 
@@ -33,7 +34,15 @@ pub view PatternEditor() {
         "With no open cabin, nobody can leave Alto Wayra for Centro."
       </p>
     }
+    <StaleWarning taken_at={console.taken_at_if_stale}/>
   </section>
+}
+
+// The paragraph is always there, so that a screen reader announces the text when it comes.
+view StaleWarning(taken_at: Int?) {
+  <p class="stale warning" role="status">
+    if taken_at is some(time) { "Taken at {time_text(time)}. The queues have changed since." }
+  </p>
 }
 
 view PatternButtons(current: Pattern) {

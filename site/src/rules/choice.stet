@@ -1,0 +1,67 @@
+// How the controller has chosen to run their line: by their own pattern, or on autopilot.
+import ./clock { minute }
+import ./pattern { Pattern }
+
+const stays_fresh = 5 * minute
+
+pub type Choice {
+  pub readonly own: Pattern,
+  pub readonly is_following: Bool,
+  // When their own pattern was taken from a suggestion, or none if it counts as made by hand.
+  taken_at: Int? = none,
+}
+
+pub fn Choice.new(take own: Pattern, is_following: Bool = false) -> Choice {
+  claim identical(result, Choice { own, is_following, taken_at: none })
+
+  Choice { own, is_following }
+}
+
+pub fn Choice.in_force(self, suggestion: Pattern) -> Pattern {
+  if @is_following { suggestion } else { @own }
+}
+
+pub fn Choice.set_following(edit self, is_on: Bool) {
+  claim identical(self, Choice { ..old self, is_following: is_on })
+
+  @is_following = is_on
+}
+
+pub fn Choice.take_suggestion(edit self, suggestion: Pattern, now: Int) {
+  claim if old @is_following or old @own == suggestion {
+    identical(self, old self)
+  } else {
+    @own == suggestion and @taken_at == now and not @is_following
+  }
+
+  if @in_force(suggestion) == suggestion { return }
+  @own = suggestion
+  @taken_at = now
+}
+
+pub fn Choice.count_as_handmade(edit self) {
+  claim identical(self, Choice { ..old self, taken_at: none })
+
+  @taken_at = none
+}
+
+// When the pattern in force was taken, if it's a suggestion that has gone stale.
+pub fn Choice.taken_at_if_stale(self, suggestion: Pattern, now: Int) -> Int? {
+  claim every time: Int {
+    (result == time)
+      == (not @is_following and @taken_at == time and now - time >= 300 and suggestion != @own)
+  }
+
+  time = try @taken_at
+  if now - time >= stays_fresh and @in_force(suggestion) != suggestion { time } else { none }
+}
+
+test "the five minutes run from the second of taking, and only another suggestion restarts them" {
+  (first, second) = (Pattern([:wayra, :qhatu]), Pattern([:qhatu, :wayra]))
+  var choice = Choice(Pattern([:wayra]))
+  choice.take_suggestion(first, 40)
+  choice.take_suggestion(first, 100)
+  expect choice.taken_at_if_stale(second, 339) is none
+  expect choice.taken_at_if_stale(second, 340) == 40
+  expect choice.taken_at_if_stale(first, 340) is none
+}
