@@ -15,8 +15,8 @@ live saved = storage.slot("bests", Bests {})
 pub fn best_for(morning: Morning) -> Size? { @saved.value.waits.get(morning.name) }
 
 pub fn record(shift: Shift) {
-  // Added trouble makes it a different morning, so its result can't be compared.
-  if shift.has_added_trouble { return }
+  // Added trouble makes it a different morning, and the autopilot's result isn't the controller's.
+  if shift.has_added_trouble or shift.has_used_autopilot { return }
   morning = shift.morning
   wait = worst_wait(shift.line, shift.now)
   @saved.change(it => keep_best(edit it.waits, morning, wait))

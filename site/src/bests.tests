@@ -1,5 +1,5 @@
 import test_tabs { BrowserTab, css, wait }
-import ./helpers { open_console, run_until, text_of }
+import ./helpers { my_five, open_console, run_until, set_my_five, shown_pattern, text_of }
 
 with test_tabs
 
@@ -56,11 +56,10 @@ test "a morning with added trouble doesn't count" {
   expect tab.is_visible("You added trouble, so this morning doesn't count toward your best.")
 }
 
-test "a first result is saved under its own morning alone, even on autopilot" {
+test "a first result is saved under its own morning alone" {
   set_time_limit(120s)
   tab = console_with_best(3600)
   choose(tab, :windy)
-  tab.click("Autopilot")
   run_until(tab, "08:00")
   own = reported_wait(tab)
   expect text_of(tab, ".report .best") == "Your best: {own}"
@@ -100,4 +99,57 @@ test "a morning that's left early doesn't count" {
   choose(tab, :windy)
   tab.click("Leave")
   expect listed_bests(tab) == ["", "", "", ""]
+}
+
+const used_autopilot = "You used the autopilot, so this morning doesn't count toward your best."
+
+test "switching the autopilot on and off while paused counts, but a morning on it doesn't" {
+  set_time_limit(180s)
+  tab = open_console()
+  set_my_five(tab)
+  for _ in 0..2 { tab.press("a") }
+  run_until(tab, "07:30")
+  for _ in 0..2 { tab.press("a") }
+  run_until(tab, "08:00")
+  expect reported_wait(tab) == "18m 40s" and text_of(tab, ".best") == "Your best: 18m 40s"
+
+  // Switching it on afterward doesn't change what the report says.
+  tab.click("Look at the line")
+  tab.click("Autopilot")
+  tab.click("See the report")
+  expect not tab.is_visible(used_autopilot)
+
+  tab.click("Try again")
+  run_until(tab, "07:14")
+  tab.press("s")
+  run_until(tab, "08:00")
+  expect reported_wait(tab) == "16m 48s" and text_of(tab, ".best") == "Your best: 18m 40s"
+  expect tab.is_visible(used_autopilot)
+  tab.click("Look at the line")
+  tab.click("Autopilot")
+  expect shown_pattern(tab) == my_five
+}
+
+test "a minute on autopilot rules out that morning, but not the next try" {
+  set_time_limit(180s)
+  tab = open_console()
+  tab.click("Autopilot")
+  run_until(tab, "07:01")
+  tab.click("Autopilot")
+  run_until(tab, "08:00")
+  expect reported_wait(tab) == "33m 46s" and text_of(tab, ".best") == ""
+  expect tab.is_visible(used_autopilot)
+  tab.click("Try again")
+  run_until(tab, "08:00")
+  expect text_of(tab, ".best") == "Your best: 33m 46s" and not tab.is_visible(used_autopilot)
+}
+
+test "with added trouble and the autopilot too, the report mentions only the trouble" {
+  set_time_limit(120s)
+  tab = open_console()
+  tab.click("Autopilot")
+  tab.click("Gust")
+  run_until(tab, "08:00")
+  expect tab.is_visible("You added trouble, so this morning doesn't count toward your best.")
+  expect not tab.is_visible(used_autopilot) and text_of(tab, ".best") == ""
 }

@@ -75,7 +75,7 @@ fn advance(seconds: F64) {
   @part_second += seconds
   while @part_second >= 1.0 {
     @part_second -= 1.0
-    @shift.tick(@pattern)
+    @shift.tick_as(@choice)
   }
 
   if @shift.is_over() { finish() }

@@ -35,6 +35,10 @@ pub view Report(shift: Shift, on.close, on.begin: Morning) {
         <small class="muted">
           "You added trouble, so this morning doesn't count toward your best."
         </small>
+      } else if shift.has_used_autopilot {
+        <small class="muted">
+          "You used the autopilot, so this morning doesn't count toward your best."
+        </small>
       }
       <footer class="row">
         <button class="ghost" on.click={on.close()}>"Look at the line"</button>

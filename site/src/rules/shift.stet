@@ -2,6 +2,7 @@
 // show what difference the controller makes. One reserves nothing, and one takes every suggestion.
 import ./advice { suggest }
 import ./cabin { Rider }
+import ./choice { Choice }
 import ./clock { minute, rush_end, rush_start }
 import ./demand { Demand }
 import ./line { Line, is_entered_by }
@@ -32,6 +33,7 @@ pub type Shift {
   pub readonly suggestion: Pattern = all_open,
   pub readonly history: List<Sample> = [],
   pub readonly has_added_trouble: Bool = false,
+  pub readonly has_used_autopilot: Bool = false,
   demand: Demand,
   gust_until: Int = 0,
 }
@@ -65,6 +67,12 @@ pub fn Shift.is_over(self) -> Bool { @now >= rush_end }
 
 pub fn Shift.wind(self) -> Wind {
   if @now < @gust_until { :gale } else { @morning.wind_at(@now) }
+}
+
+// Lets one second pass, with the controller's line run as they've chosen.
+pub fn Shift.tick_as(edit self, choice: Choice) {
+  if choice.is_following and not @is_over() { @has_used_autopilot = true }
+  @tick(choice.in_force(@suggestion))
 }
 
 // Lets one second pass.

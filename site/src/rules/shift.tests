@@ -150,3 +150,10 @@ test "following the suggestions cuts each morning's longest wait by over a third
   expect shift.line == shift.advised
   expect 3 * worst_wait(shift.line, shift.now) < 2 * worst_wait(shift.unreserved, shift.now)
 }
+
+test "one second on autopilot marks the morning, unless that's already over" {
+  second = each(0, 1800, 3599, 3600)
+  var shift = Shift(:ordinary)
+  for at in 0..=3600 { shift.tick_as(Choice(all_open, is_following: at == second)) }
+  expect shift.has_used_autopilot == (second < 3600)
+}
