@@ -1,5 +1,5 @@
 import test_tabs { BrowserTab, css, wait }
-import ./helpers { my_five, open_console, run_until, set_my_five, shown_pattern, text_of }
+import ./helpers { choose, my_five, open_console, run_until, set_my_five, shown_pattern, text_of }
 
 with test_tabs
 
@@ -17,11 +17,6 @@ fn listed_bests(tab: BrowserTab) -> List<Text> {
   )
   tab.press("escape")
   listed
-}
-
-fn choose(tab: BrowserTab, morning: Morning) {
-  tab.click(css(".morning"))
-  tab.click(morning.label)
 }
 
 fn reported_wait(tab: BrowserTab) -> Text {

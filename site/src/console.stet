@@ -2,18 +2,22 @@
 import ./bests
 import ./rules/choice { Choice }
 import ./rules/mornings { Morning }
-import ./rules/pattern { Pattern, all_open }
+import ./rules/pattern { Pattern }
 import ./rules/shift { Shift, Trouble }
+import ./setup { Setup }
 
 // Seconds on the line for each second of real time.
 pub const paces = [5, 20, 60]
 
-pub var shift = Shift(:ordinary)
+// The setup as this tab last loaded or saved it. It doesn't follow what other tabs save.
+var kept_setup = setup.last_saved()
+
+pub var shift = Shift(@kept_setup.morning)
 pub var pace = 20
 pub var is_running = false
 pub var shows_report = false
 
-var choice = Choice(all_open)
+var choice = Choice(@kept_setup.own_pattern, is_following: @kept_setup.is_following)
 pub live is_following = @choice.is_following
 pub live pattern = @choice.in_force(@shift.suggestion)
 pub live taken_at_if_stale = @choice.taken_at_if_stale(@shift.suggestion, @shift.now)
@@ -57,6 +61,17 @@ fn edit_pattern(change: fn(edit Pattern)) {
 pub fn take_suggestion() { @choice.take_suggestion(@shift.suggestion, @shift.now) }
 
 pub fn set_following(is_on: Bool) { @choice.set_following(is_on) }
+
+live current_setup = Setup { morning: @shift.morning, own_pattern: @choice.own, is_following: @is_following }
+
+task keep_setup {
+  restart on @current_setup
+
+  // Only a change is saved, so a tab that's just opening never replaces another's setup.
+  if @current_setup == @kept_setup { return }
+  @kept_setup = @current_setup
+  setup.save(@kept_setup)
+}
 
 task keep_time {
   run while @is_running

@@ -1,15 +1,21 @@
 import test_tabs { BrowserTab, css, open_tab, role, wait }
 import ./diagram/layout
+import ./rules/mornings { Morning }
 
 // At four frames a second and the fastest pace, each frame is 15 seconds on the line.
-pub fn open_console() -> BrowserTab {
-  tab = open_tab("/")
+pub fn open_console(browser: Str = "tab") -> BrowserTab {
+  tab = open_tab("/", browser: browser)
   tab.set_frame_rate(4)
   tab.click("60×")
   tab
 }
 
 pub fn text_of(tab: BrowserTab, selector: Str) -> Text { tab.texts(css(selector)).join(" | ") }
+
+pub fn choose(tab: BrowserTab, morning: Morning) {
+  tab.click(css(".morning"))
+  tab.click(morning.label)
+}
 
 pub fn shown_pattern(tab: BrowserTab) -> List<Text> { tab.texts(css(".pattern .cabins small")) }
 

@@ -21,7 +21,7 @@ test "each station's curve ends at the wait on its sign" {
     expect last_point(tab, "for-{name}") == "408,{190 - waited * 168 / 2400}"
   }
 
-  idle = open_console()
+  idle = open_console(browser: "another")
   run_until(idle, "07:30")
   worst = idle.texts(css(".station .figure"))[..4].map(it => seconds_in(it)).max() else 0
   expect last_point(tab, "unreserved") == "408,{190 - worst * 168 / 2400}"

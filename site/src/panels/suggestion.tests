@@ -1,5 +1,5 @@
 import test_tabs { BrowserTab, css, role, wait }
-import ../helpers { open_console, run_until, shown_pattern, text_of }
+import ../helpers { choose, open_console, run_until, shown_pattern, text_of }
 
 with test_tabs
 
@@ -40,8 +40,7 @@ const stale_from_five_past = "Taken at 07:05. The queues have changed since."
 fn warning(tab: BrowserTab) -> Text { text_of(tab, ".pattern [role=status]") }
 
 fn take_at_five_past(tab: BrowserTab) {
-  tab.click(css(".morning"))
-  tab.click("Market day")
+  choose(tab, :market)
   run_until(tab, "07:05")
   tab.click("Use this pattern")
 }
@@ -93,8 +92,7 @@ test "after a new start of any morning, the pattern counts as made by hand" {
   if each(true, false) {
     tab.click("Start over")
   } else {
-    tab.click(css(".morning"))
-    tab.click("August winds")
+    choose(tab, :windy)
   }
 
   tab.click("Leave")

@@ -1,4 +1,5 @@
 // The mornings that the controller can choose from, each with its own weather and crowds.
+import json { Json }
 import ./clock { minute, rush_start }
 import ./rope { Wind }
 
@@ -9,6 +10,8 @@ pub table Morning | label: Str            | demand: F64 | outlook: Str {
   market          | "Market day"          | 0.96        | "A crowd at Qhatu every ten minutes"
   worst           | "Everything at once"  | 1.0         | "A gale and big crowds"
 }
+
+pub Morning is Json
 
 pub data WindSpell { from: Int, until: Int, wind: Wind }
 

@@ -1,10 +1,12 @@
 // The repeating pattern that the controller sets. Each of its cabins is for one station. A cabin
 // that's for the top station is an ordinary open one, and the rest are reserved.
+import json { Json }
 import ./stations { Origin, Station, origins }
 
 pub const longest = 12
 
 pub type Pattern { pub readonly cabins: List<Origin> } where 1 <= cabins.size <= longest
+pub Pattern is Json
 
 pub fn Pattern.new(take cabins: List<Origin>) -> Pattern {
   require 1 <= cabins.size <= longest

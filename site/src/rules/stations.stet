@@ -1,4 +1,5 @@
 // The stations of the Kantuta line, from the rim of the plateau down to the city.
+import json { Json }
 
 // `meters` is the distance along the rope from the top.
 pub table Station | label: Str   | meters: Int | altitude: Int {
@@ -8,6 +9,8 @@ pub table Station | label: Str   | meters: Int | altitude: Int {
   gradas          | "Gradas"     | 1080        | 3710
   centro          | "Centro"     | 1440        | 3630
 }
+
+pub Station is Json
 
 // In the morning everyone travels downhill, so nobody boards at the bottom.
 pub type Origin = Station where it != :centro

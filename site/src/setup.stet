@@ -1,0 +1,16 @@
+// What this browser keeps of the console for the next time that the page loads.
+import json { Json }
+import storage
+import ./rules/mornings { Morning }
+import ./rules/pattern { Pattern, all_open }
+
+pub data Setup { morning: Morning, own_pattern: Pattern, is_following: Bool }
+Setup is Json
+
+const first_visit = Setup { morning: :ordinary, own_pattern: all_open, is_following: false }
+
+live saved = storage.slot("setup", first_visit)
+
+pub fn last_saved() -> Setup { @saved.value }
+
+pub fn save(setup: Setup) { @saved.set(setup) }
