@@ -62,7 +62,11 @@ pub fn take_suggestion() { @choice.take_suggestion(@shift.suggestion, @shift.now
 
 pub fn set_following(is_on: Bool) { @choice.set_following(is_on) }
 
-live current_setup = Setup { morning: @shift.morning, own_pattern: @choice.own, is_following: @is_following }
+live current_setup = Setup {
+  morning: @shift.morning,
+  own_pattern: @choice.own,
+  is_following: @is_following,
+}
 
 task keep_setup {
   restart on @current_setup

@@ -26,6 +26,14 @@ pub view Help(on.close) {
         "color of their stop. A cabin takes over two minutes to reach Qhatu, so watch the "
         "forecast and send it early. The autopilot sees only the queues, so that gives you an edge."
       </p>
+      <p>
+        "Switch the autopilot off, and your own pattern comes back. Editing the autopilot's pattern "
+        "makes that one yours instead. A morning that it ran any part of doesn't count toward your best."
+      </p>
+      <p>
+        "Five minutes after you take a suggestion, you're warned if the queues call for another. "
+        "A reload keeps your pattern, the chosen morning and the autopilot, and starts again at 07:00."
+      </p>
       <shortcuts.Sheet class="wide-only" commands={commands}/>
       <button class="primary" on.click={on.close()}>"Back to the line"</button>
     </div>

@@ -89,11 +89,7 @@ test "after a new start of any morning, the pattern counts as made by hand" {
   tab = open_console()
   take_at_five_past(tab)
   taken = shown_pattern(tab)
-  if each(true, false) {
-    tab.click("Start over")
-  } else {
-    choose(tab, :windy)
-  }
+  if each(true, false) { tab.click("Start over") } else { choose(tab, :windy) }
 
   tab.click("Leave")
   run_until(tab, "07:11")

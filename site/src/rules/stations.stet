@@ -30,7 +30,10 @@ pub fn Station.is_above(self, other: Station) -> Bool {
 pub fn names_of(stations: [Station]) -> Text {
   var names = ""
   for at, station in stations {
-    if at > 0 { names.add(if at == stations.size - 1 { " and " } else { ", " }) }
+    if at > 0 {
+      names.add(if at == stations.size - 1 { " and " } else { ", " })
+    }
+
     names.add(station.label)
   }
 
