@@ -2,6 +2,7 @@ import icons { Icon }
 import widgets/dialog
 import widgets/shortcuts
 import widgets/tooltips
+import ./bests
 import ./commands { Action, commands }
 import ./console
 import ./diagram/diagram { Diagram }
@@ -14,6 +15,7 @@ import ./panels/report { Report }
 import ./panels/scoreboard { Scoreboard }
 import ./panels/suggestion { Suggestion }
 import ./panels/waits { Waits }
+import ./rules/best_waits { keep_best }
 import ./rules/line { Line }
 import ./rules/shift { Shift }
 
@@ -22,6 +24,10 @@ claim never uses Line.enter except [Shift.enter]
 
 // Nor can one line be run on without the other two.
 claim never uses Line.run except [Shift.tick]
+
+// No second escapes the record of who ran it, and no best is kept without consulting that record.
+claim never uses Shift.tick except [Shift.new, Shift.tick_as]
+claim never uses keep_best except [bests.save]
 
 var shows_help = false
 

@@ -17,6 +17,13 @@ pub fn best_for(morning: Morning) -> Size? { @saved.value.waits.get(morning.name
 pub fn record(shift: Shift) {
   // Added trouble makes it a different morning, and the autopilot's result isn't the controller's.
   if shift.has_added_trouble or shift.has_used_autopilot { return }
+  save(shift)
+}
+
+// A claim in app.stet makes this the only way to keep a best.
+fn save(shift: Shift) {
+  proved require not shift.has_used_autopilot
+
   morning = shift.morning
   wait = worst_wait(shift.line, shift.now)
   @saved.change(it => keep_best(edit it.waits, morning, wait))

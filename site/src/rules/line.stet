@@ -24,6 +24,7 @@ pub type Line {
   claim every number in 0..cabin_count { is_on_its_way(@cabins[number], @rope.place(number)) }
   // The rope is never paused without a reason to show, or for longer than one boarding takes.
   claim @paused_at.is_empty() == (@rope.seconds_paused == 0) and @rope.seconds_paused <= 30
+  claim every at in 1..@paused_at.size { @paused_at[at - 1].meters < @paused_at[at].meters }
 
 spec fn are_at_their_stations(platforms: [Platform]) -> Bool {
   every at, platform in platforms {
@@ -64,6 +65,13 @@ spec fn is_served(at: Station, before: Cabin, after: Cabin, queue: [Rider], left
 // The cabin has a wheelchair user who got in right where it is now.
 spec fn has_new_wheelchair(cabin: Cabin, position: Int) -> Bool {
   any rider in cabin.riders { rider.uses_wheelchair and rider.from.meters == position }
+}
+
+// One of the first `count` cabins has just taken a wheelchair user at this station.
+spec fn took_wheelchair_at(station: Station, cabins: [Cabin], moved: Rope, count: Int) -> Bool {
+  any number in 0..count {
+    moved.place(number) == station.meters and has_new_wheelchair(cabins[number], station.meters)
+  }
 }
 
 // How many riders in the first `count` cabins are at their own stop.
@@ -166,6 +174,15 @@ pub fn Line.run(edit self, now: Int, wind: Wind, pattern: Pattern) {
     arrives and has_new_wheelchair(@cabins[number], @rope.place(number))
   }
 
+  // A pause names just the stations where one got in, for as long as it lasts.
+  claim if @rope.seconds_paused == 30 {
+    every at: Station {
+      @paused_at.has(at) == took_wheelchair_at(at, @cabins, @rope, cabin_count)
+    }
+  }
+
+  claim if 0 < @rope.seconds_paused < 30 { @paused_at == old @paused_at }
+
   if @rope.run(wind) {
     spec moved = @rope
     reservation = pattern.reservation(@rope.departures())
@@ -200,6 +217,10 @@ pub fn Line.run(edit self, now: Int, wind: Wind, pattern: Pattern) {
       invariant @rope.seconds_paused == if @paused_at.is_empty() { 0 } else { 30 }
       invariant (not @paused_at.is_empty())
         == any done in 0..number { has_new_wheelchair(@cabins[done], moved.place(done)) }
+      invariant every at: Station {
+        @paused_at.has(at) == took_wheelchair_at(at, @cabins, moved, number)
+      }
+
       invariant @finished == old @finished + at_their_stops(old @cabins, moved, number)
 
       station = station_at(@rope.position(number)) else continue

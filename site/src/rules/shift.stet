@@ -71,6 +71,13 @@ pub fn Shift.wind(self) -> Wind {
 
 // Lets one second pass, with the controller's line run as they've chosen.
 pub fn Shift.tick_as(edit self, choice: Choice) {
+  spec chosen = if choice.is_following { old @suggestion } else { choice.own }
+  claim has_followed(old @line, @line, chosen)
+
+  // The morning is marked just when the autopilot has run a second of it.
+  claim @has_used_autopilot
+    == (old @has_used_autopilot or (choice.is_following and @now > old @now))
+
   if choice.is_following and not @is_over() { @has_used_autopilot = true }
   @tick(choice.in_force(@suggestion))
 }
@@ -86,6 +93,9 @@ pub fn Shift.tick(edit self, pattern: Pattern) {
 
   // The controller's pattern is the one that their own line runs.
   claim has_followed(old @line, @line, pattern)
+
+  claim @now == if old @is_over() { old @now } else { old @now + 1 }
+  claim @has_used_autopilot == old @has_used_autopilot
 
   if @is_over() { return }
   wind = @wind()
@@ -110,6 +120,7 @@ pub fn Shift.tick(edit self, pattern: Pattern) {
 pub fn Shift.cause(edit self, trouble: Trouble) {
   // Trouble comes on top of a morning, and changes neither its weather nor who is still to come.
   claim @morning == old @morning and @now == old @now and identical(@demand, old @demand)
+  claim @has_used_autopilot == old @has_used_autopilot
 
   if @is_over() { return }
   match trouble {
