@@ -157,3 +157,17 @@ test "one second on autopilot marks the morning, unless that's already over" {
   for at in 0..=3600 { shift.tick_as(Choice(all_open, is_following: at == second)) }
   expect shift.has_used_autopilot == (second < 3600)
 }
+
+// Saved bests were set against these mornings, so a change to the figures would make them unfair.
+test "the same patterns at the same times give the waits that they always have" {
+  figures = Morning.all.map(morning => {
+    var shift = Shift(morning)
+    shift.run(10 * minute)
+    shift.run(20 * minute, Pattern([:wayra, :mirador, :wayra, :qhatu, :wayra]))
+    while not shift.is_over() { shift.tick_as(Choice(all_open, is_following: true)) }
+    total = origins.sum(at => shift.line.platform(at).total_wait(shift.now))
+    (worst_wait(shift.line, shift.now), total)
+  })
+
+  expect figures == [(1150, 1436326), (1109, 1127687), (1092, 1550066), (1416, 1873970)]
+}
