@@ -89,7 +89,7 @@ fn perform(chosen: Action) {
   match chosen {
     :run => console.toggle_running()
     :take_suggestion => console.take_suggestion()
-    :autopilot => console.set_following(not console.is_following)
+    :autopilot => console.set_autopilot(not console.is_on_autopilot)
     :open_all => console.open_all()
     :help => {
       console.pause()

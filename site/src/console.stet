@@ -17,8 +17,8 @@ pub var pace = 20
 pub var is_running = false
 pub var shows_report = false
 
-var choice = Choice(@kept_setup.own_pattern, is_following: @kept_setup.is_following)
-pub live is_following = @choice.is_following
+var choice = Choice(@kept_setup.own_pattern, is_on_autopilot: @kept_setup.is_on_autopilot)
+pub live is_on_autopilot = @choice.is_on_autopilot
 pub live pattern = @choice.in_force(@shift.suggestion)
 pub live taken_at_if_stale = @choice.taken_at_if_stale(@shift.suggestion, @shift.now)
 
@@ -55,17 +55,17 @@ pub fn open_all() { edit_pattern(it => it.open_all()) }
 fn edit_pattern(change: fn(edit Pattern)) {
   var edited = @pattern
   change(edit edited)
-  @choice = Choice(edited, is_following: false)
+  @choice = Choice(edited, is_on_autopilot: false)
 }
 
 pub fn take_suggestion() { @choice.take_suggestion(@shift.suggestion, @shift.now) }
 
-pub fn set_following(is_on: Bool) { @choice.set_following(is_on) }
+pub fn set_autopilot(is_on: Bool) { @choice.set_autopilot(is_on) }
 
 live current_setup = Setup {
   morning: @shift.morning,
   own_pattern: @choice.own,
-  is_following: @is_following,
+  is_on_autopilot: @is_on_autopilot,
 }
 
 task keep_setup {

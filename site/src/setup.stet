@@ -4,10 +4,10 @@ import storage
 import ./rules/mornings { Morning }
 import ./rules/pattern { Pattern, all_open }
 
-pub data Setup { morning: Morning, own_pattern: Pattern, is_following: Bool }
-Setup is Json
+pub data Setup { morning: Morning, own_pattern: Pattern, is_on_autopilot: Bool }
+Setup is Json { is_on_autopilot as "is_following" }
 
-const first_visit = Setup { morning: :ordinary, own_pattern: all_open, is_following: false }
+const first_visit = Setup { morning: :ordinary, own_pattern: all_open, is_on_autopilot: false }
 
 live saved = storage.slot("setup", first_visit)
 

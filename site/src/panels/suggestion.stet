@@ -22,8 +22,8 @@ pub view Suggestion() {
         <input
           type="checkbox"
           role="switch"
-          checked={console.is_following}
-          on.change={console.set_following(checked)}
+          checked={console.is_on_autopilot}
+          on.change={console.set_autopilot(checked)}
         />
         "Autopilot"
       </label>

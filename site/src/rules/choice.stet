@@ -6,32 +6,32 @@ const stays_fresh = 5 * minute
 
 pub type Choice {
   pub readonly own: Pattern,
-  pub readonly is_following: Bool,
+  pub readonly is_on_autopilot: Bool,
   // When their own pattern was taken from a suggestion, or none if it counts as made by hand.
   taken_at: Int? = none,
 }
 
-pub fn Choice.new(take own: Pattern, is_following: Bool = false) -> Choice {
-  claim identical(result, Choice { own, is_following, taken_at: none })
+pub fn Choice.new(take own: Pattern, is_on_autopilot: Bool = false) -> Choice {
+  claim identical(result, Choice { own, is_on_autopilot, taken_at: none })
 
-  Choice { own, is_following }
+  Choice { own, is_on_autopilot }
 }
 
 pub fn Choice.in_force(self, suggestion: Pattern) -> Pattern {
-  if @is_following { suggestion } else { @own }
+  if @is_on_autopilot { suggestion } else { @own }
 }
 
-pub fn Choice.set_following(edit self, is_on: Bool) {
-  claim identical(self, Choice { ..old self, is_following: is_on })
+pub fn Choice.set_autopilot(edit self, is_on: Bool) {
+  claim identical(self, Choice { ..old self, is_on_autopilot: is_on })
 
-  @is_following = is_on
+  @is_on_autopilot = is_on
 }
 
 pub fn Choice.take_suggestion(edit self, suggestion: Pattern, now: Int) {
-  claim if old @is_following or old @own == suggestion {
+  claim if old @is_on_autopilot or old @own == suggestion {
     identical(self, old self)
   } else {
-    @own == suggestion and @taken_at == now and not @is_following
+    @own == suggestion and @taken_at == now and not @is_on_autopilot
   }
 
   if @in_force(suggestion) == suggestion { return }
@@ -49,7 +49,7 @@ pub fn Choice.count_as_handmade(edit self) {
 pub fn Choice.taken_at_if_stale(self, suggestion: Pattern, now: Int) -> Int? {
   claim every time: Int {
     (result == time)
-      == (not @is_following and @taken_at == time and now - time >= 300 and suggestion != @own)
+      == (not @is_on_autopilot and @taken_at == time and now - time >= 300 and suggestion != @own)
   }
 
   time = try @taken_at

@@ -71,14 +71,14 @@ pub fn Shift.wind(self) -> Wind {
 
 // Lets one second pass, with the controller's line run as they've chosen.
 pub fn Shift.tick_as(edit self, choice: Choice) {
-  spec chosen = if choice.is_following { old @suggestion } else { choice.own }
+  spec chosen = if choice.is_on_autopilot { old @suggestion } else { choice.own }
   claim has_followed(old @line, @line, chosen)
 
   // The morning is marked just when the autopilot has run a second of it.
   claim @has_used_autopilot
-    == (old @has_used_autopilot or (choice.is_following and @now > old @now))
+    == (old @has_used_autopilot or (choice.is_on_autopilot and @now > old @now))
 
-  if choice.is_following and not @is_over() { @has_used_autopilot = true }
+  if choice.is_on_autopilot and not @is_over() { @has_used_autopilot = true }
   @tick(choice.in_force(@suggestion))
 }
 
