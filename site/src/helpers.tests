@@ -60,3 +60,13 @@ pub fn seconds_in(text: Str) -> Int {
     if part.ends_with("m") { number * 60 } else { number }
   })
 }
+
+// How many cabins are on each line, from the top down.
+pub fn cabins_on_each_line(tab: BrowserTab, editor: Str) -> List<Int> {
+  var counts = Map<Int, Int>()
+  for box in tab.bounding_boxes(css("{editor} .cabins button")) {
+    counts.get_or_insert(box.y.to_int() else panic("that isn't a place"), 0) += 1
+  }
+
+  counts.values()
+}

@@ -1,5 +1,15 @@
-.cabins { display: grid; grid-template-columns: repeat(auto-fill, max(2.75rem, 8.33%)); row-gap: 0.5rem }
-.cabins button { display: grid; gap: 0; justify-items: center; padding: 0 0 0.25rem; border-radius: 0 }
+/* The cabins are set as words are, so that the browser evens out their lines. */
+.cabins { margin-block: -0.25rem; text-wrap: balance }
+.cabins button {
+  display: inline-grid;
+  gap: 0;
+  justify-items: center;
+  width: max(2.75rem, 8.33%);
+  margin-block: 0.25rem;
+  padding: 0 0 0.25rem;
+  border-radius: 0;
+  vertical-align: top;
+}
 .cabins button:hover { filter: brightness(1.15) }
 .cabins small { color: var(--muted-foreground); font-size: 0.7rem }
 

@@ -1,5 +1,5 @@
 import test_tabs { css, role }
-import ../helpers { open_console, run_until, text_of }
+import ../helpers { cabins_on_each_line, open_console, run_until, text_of }
 
 with test_tabs
 
@@ -84,5 +84,23 @@ test "each edit changes just what it says, and keeps the rest of the pattern" (e
     }
 
     expect tab.texts(css(".pattern .cabins small")) == presses.map(count => "{names[count % 4]}")
+  }
+}
+
+test "cabins that don't fit on one line are shared evenly between the lines" {
+  set_time_limit(180s)
+  tab = open_console()
+  tab.resize(390, 800)
+  expect cabins_on_each_line(tab, ".pattern") == [4, 4]
+  for _ in 0..4 { tab.click("Add a cabin") }
+  for size in reverse 5..=12 {
+    for (width, room) in [(320, 5), (360, 6), (390, 7), (430, 8), (1280, 12)] {
+      tab.resize(width, 800)
+      lines = cabins_on_each_line(tab, ".pattern")
+      expect lines.size == size.ceil_div(room) and lines.sum() == size
+      expect lines.all(one => lines.all(other => one - other <= 1))
+    }
+
+    tab.click("Remove the last cabin")
   }
 }
