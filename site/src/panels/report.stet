@@ -31,6 +31,10 @@ pub view Report(shift: Shift, on.close, on.begin: Morning) {
       <small class="muted left">
         "Riders still waiting at 08:00: {shift.line.waiting().with_commas()}. Their waits so far are counted."
       </small>
+      <small class="muted reservations">
+        "Reserved cabins: {shift.line.reserved_cabins}. "
+        "Unused seats: {shift.line.unused_seats.with_commas()}."
+      </small>
       if shift.has_added_trouble {
         <small class="muted">
           "You added trouble, so this morning doesn't count toward your best."

@@ -1,5 +1,5 @@
 import test_tabs { css, role, wait }
-import ../helpers { open_console, run_until, text_of }
+import ../helpers { open_console, run_until, set_my_five, text_of }
 import ../rules/pattern { Pattern }
 
 with test_tabs
@@ -40,6 +40,14 @@ test "the report gives the morning's figures, and leads on to the next" {
   tab.click("Next: August winds")
   expect text_of(tab, ".morning") == "August winds" and tab.is_visible("Start the rush")
   expect not tab.is_visible(role(:dialog))
+}
+
+test "the report counts the cabins that I reserved, and the seats that went unused" {
+  set_time_limit(120s)
+  tab = open_console()
+  set_my_five(tab)
+  run_until(tab, "08:00")
+  expect text_of(tab, ".reservations") == "Reserved cabins: 113. Unused seats: 459."
 }
 
 test "on a phone, the report opens with the result in view" {

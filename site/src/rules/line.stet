@@ -1,5 +1,5 @@
 // The whole line: the rope, its cabins and the platforms, moved on a second at a time.
-import ./cabin { Cabin, Rider, first_in_line, passed_by }
+import ./cabin { Cabin, Rider, first_in_line, passed_by, seats }
 import ./pattern { Pattern }
 import ./platform { Platform, joined_by }
 import ./rope { Rope, Wind, cabin_count }
@@ -13,6 +13,9 @@ pub type Line {
   platforms: List<Platform> = List.filled(Station.all.size, Platform()),
   pub readonly entered: Int = 0,
   pub readonly finished: Int = 0,
+  // How many cabins have left the top reserved, and the seats that their own stations left empty.
+  pub readonly reserved_cabins: Int = 0,
+  pub readonly unused_seats: Int = 0,
   // Where wheelchairs are being loaded, from the top down, for as long as that pauses the rope.
   pub readonly paused_at: List<Station> = [],
 }
@@ -79,6 +82,12 @@ spec fn at_their_stops(cabins: [Cabin], moved: Rope, count: Int) -> Int {
   range_list(0, count).sum(number => {
     cabins[number].riders.count(rider => rider.to.meters == moved.place(number))
   })
+}
+
+// The seats that are still empty in a cabin that has just boarded at the station it was kept for.
+spec fn seats_unused(before: Cabin, after: Cabin, position: Int) -> Int {
+  station = before.reserved_for else return 0
+  if position == station.meters { 10 - after.riders.size } else { 0 }
 }
 
 spec fn keeps_worst_waits(before: [Platform], after: [Platform], now: Int) -> Bool {
@@ -165,6 +174,19 @@ pub fn Line.run(edit self, now: Int, wind: Wind, pattern: Pattern) {
   claim @finished - old @finished
     == if arrives { at_their_stops(old @cabins, @rope, cabin_count) } else { 0 }
 
+  // A reserved cabin is counted as it leaves the top, and its empty seats at its own station.
+  claim @reserved_cabins - old @reserved_cabins == range_list(0, cabin_count).count(number => {
+    arrives and @rope.place(number) == 0 and @cabins[number].reserved_for is not none
+  })
+
+  claim @unused_seats - old @unused_seats == range_list(0, cabin_count).sum(number => {
+    if arrives {
+      seats_unused(old @cabins[number], @cabins[number], @rope.place(number))
+    } else {
+      0
+    }
+  })
+
   // Boarding leaves each station's worst wait of the morning as it was.
   claim keeps_worst_waits(old @platforms, @platforms, now)
 
@@ -226,6 +248,8 @@ pub fn Line.run(edit self, now: Int, wind: Wind, pattern: Pattern) {
       station = station_at(@rope.position(number)) else continue
       visit = serve(station, edit @platforms[Int(station)], edit @cabins[number], reservation, now)
       @finished += visit.finished
+      if visit.left_reserved { @reserved_cabins += 1 }
+      @unused_seats += visit.unused_seats
       if visit.took_wheelchair {
         @rope.pause(wheelchair_pause)
         @paused_at = Station.all.filter(it => it == station or @paused_at.has(it))
@@ -236,7 +260,7 @@ pub fn Line.run(edit self, now: Int, wind: Wind, pattern: Pattern) {
   if not @rope.is_paused() { @paused_at.clear() }
 }
 
-data Visit { finished: Int, took_wheelchair: Bool }
+data Visit { finished: Int, took_wheelchair: Bool, left_reserved: Bool, unused_seats: Int }
 
 // One cabin's call at a station. At the top it's given `reservation`.
 fn serve(
@@ -254,6 +278,8 @@ fn serve(
   claim cabin.reserved_for == next_reservation(old cabin, station, reservation)
   claim result.took_wheelchair == has_new_wheelchair(cabin, station.meters)
   claim result.finished == old cabin.riders.count(rider => rider.to.meters == station.meters)
+  claim result.left_reserved == (station == :wayra and cabin.reserved_for is not none)
+  claim result.unused_seats == seats_unused(old cabin, cabin, station.meters)
   claim platform.queue.size + cabin.riders.size + result.finished
     == old platform.queue.size + old cabin.riders.size
   claim every rider in platform.queue { rider.from == station }
@@ -264,8 +290,15 @@ fn serve(
   claim is_on_its_way(cabin, station.meters) and keeps_reservation(old cabin, cabin, station.meters)
 
   if station == :wayra { cabin = Cabin(reserved_for: reservation) }
+  is_own_station = cabin.reserved_for == station
   finished = cabin.arrive(station)
-  Visit { finished, took_wheelchair: platform.load(edit cabin, now) }
+  took_wheelchair = platform.load(edit cabin, now)
+  Visit {
+    finished,
+    took_wheelchair,
+    left_reserved: station == :wayra and reservation is not none,
+    unused_seats: if is_own_station { seats - cabin.riders.size } else { 0 },
+  }
 }
 
 // This is the rule as those who are waiting see it. Once their cabin is past the station above

@@ -45,6 +45,20 @@ test "four full cabins glide past Mirador, unless some were reserved for it" {
   expect left_at_mirador(Pattern([:wayra, :qhatu])) == 25
 }
 
+test "a reserved cabin counts as it leaves, and its empty seats once it has boarded at its station" {
+  var bench = Bench {}
+  bench.add(4, :wayra, :mirador)
+  bench.run_to(12, Pattern([:qhatu]))
+  expect (bench.line.reserved_cabins, bench.line.unused_seats) == (1, 0)
+  bench.run_to(155)
+  expect (bench.line.reserved_cabins, bench.line.unused_seats) == (1, 0)
+  bench.add(3, :qhatu, :centro)
+  bench.run_to(156)
+  expect (bench.line.reserved_cabins, bench.line.unused_seats) == (1, 7)
+  bench.run_to(1000)
+  expect (bench.line.reserved_cabins, bench.line.unused_seats) == (1, 7)
+}
+
 test "a wheelchair boarding pauses the rope for half a minute" {
   var bench = Bench {}
   bench.add(1, :qhatu, :centro, uses_wheelchair: true)
@@ -94,6 +108,8 @@ data Model {
   sent: Int = 0,
   meters_since_sent: Int = 0,
   finished: Int = 0,
+  sent_reserved: Int = 0,
+  unused_seats: Int = 0,
   stopped_until: Int = 0,
   stopped_for: List<Int> = [],
 }
@@ -117,6 +133,7 @@ fn Model.shift(edit self, plan: [Origin]) {
   @stopped_for = []
   _ = @cabins.pop()
   @cabins.insert(0, ModelCabin { kept_for: Int(plan[@sent % plan.size]) })
+  if @cabins[0].kept_for > 0 { @sent_reserved += 1 }
   for here in 0..5 {
     edit car = @cabins[here * 6]
     @finished += car.riders.count(rider => rider.stop == here)
@@ -134,6 +151,8 @@ fn Model.shift(edit self, plan: [Origin]) {
         if not @stopped_for.has(here) { @stopped_for.push(here) }
       }
     }
+
+    if here > 0 and car.kept_for == here { @unused_seats += 10 - car.riders.size }
   }
 }
 
@@ -147,6 +166,7 @@ fn as_in_model(riders: [Rider]) -> List<ModelRider> {
 
 fn Model.expect_to_match(self, line: Line) {
   expect line.rope.meters_run == 60 * @sent + @meters_since_sent and line.finished == @finished
+  expect line.reserved_cabins == @sent_reserved and line.unused_seats == @unused_seats
   expect line.rope.seconds_paused == max(@stopped_until - @now, 0)
   expect line.paused_at.map(it => Int(it)) == if @now < @stopped_until { @stopped_for } else { [] }
 
