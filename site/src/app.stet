@@ -90,7 +90,7 @@ fn perform(chosen: Action) {
     :run => console.toggle_running()
     :take_suggestion => console.take_suggestion()
     :autopilot => console.set_autopilot(not console.is_on_autopilot)
-    :open_all => console.open_all()
+    :open_all => console.edit_pattern(:open_all)
     :help => {
       console.pause()
       @shows_help = true

@@ -2,7 +2,7 @@
 import ./bests
 import ./rules/choice { Choice }
 import ./rules/mornings { Morning }
-import ./rules/pattern { Pattern }
+import ./rules/pattern { Change }
 import ./rules/shift { Shift, Trouble }
 import ./setup { Setup }
 
@@ -43,18 +43,10 @@ pub fn begin(morning: Morning) {
 
 pub fn cause(trouble: Trouble) { @shift.cause(trouble) }
 
-pub fn cycle_cabin(place: Int) { edit_pattern(it => it.cycle(place)) }
-
-pub fn add_cabin() { edit_pattern(it => it.grow()) }
-
-pub fn remove_cabin() { edit_pattern(it => it.shrink()) }
-
-pub fn open_all() { edit_pattern(it => it.open_all()) }
-
 // An edit starts from the pattern that's shown, even if that's the autopilot's.
-fn edit_pattern(change: fn(edit Pattern)) {
+pub fn edit_pattern(change: Change) {
   var edited = @pattern
-  change(edit edited)
+  edited.apply(change)
   @choice = Choice(edited, is_on_autopilot: false)
 }
 

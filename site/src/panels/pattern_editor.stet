@@ -2,7 +2,7 @@
 import icons { Icon }
 import ../console
 import ../rules/clock { time_text }
-import ../rules/pattern { Pattern }
+import ../rules/pattern { Change, Pattern }
 import ../rules/stations { Station, midway }
 
 pub view PatternEditor() {
@@ -13,27 +13,11 @@ pub view PatternEditor() {
     <header class="row">
       <h2>"Your pattern"</h2>
       <small class="muted">"Press a cabin to change its station."</small>
-      <PatternButtons current={current}/>
+      <PatternButtons current={current} on.change={console.edit_pattern(value)}/>
     </header>
-    <div class="cabins">
-      for place, station in current.cabins key place {
-        <button
-          class="plain"
-          class.next={place == next}
-          aria-label="Cabin {place + 1}: {use_of(station)}"
-          on.click={console.cycle_cabin(place)}
-        >
-          <CabinIcon station={station}/>
-          <small>{use_of(station)}</small>
-        </button>
-      }
-    </div>
+    <CabinButtons current={current} next={next} on.change={console.edit_pattern(value)}/>
     <p class="summary">{summary(current)}</p>
-    if current.count_for(:wayra) == 0 {
-      <p class="warning" role="alert">
-        "With no open cabin, nobody can leave Alto Wayra for Centro."
-      </p>
-    }
+    <ShutOutWarning current={current}/>
     <StaleWarning taken_at={console.taken_at_if_stale}/>
   </section>
 }
@@ -45,26 +29,56 @@ view StaleWarning(taken_at: Int?) {
   </p>
 }
 
-view PatternButtons(current: Pattern) {
+// `whose` goes in each label, to tell one pattern's buttons from another's, as in " at 07:30".
+pub view CabinButtons(current: Pattern, whose: Str = "", next: Int? = none, on.change: Change) {
+  <div class="cabins">
+    for place, station in current.cabins key place {
+      <button
+        class="plain"
+        class.next={place == next}
+        aria-label="Cabin {place + 1}{whose}: {use_of(station)}"
+        on.click={on.change(:cycle(place))}
+      >
+        <CabinIcon station={station}/>
+        <small>{use_of(station)}</small>
+      </button>
+    }
+  </div>
+}
+
+pub view ShutOutWarning(current: Pattern) {
+  if current.count_for(:wayra) == 0 {
+    <p class="warning" role="alert">
+      "With no open cabin, nobody can leave Alto Wayra for Centro."
+    </p>
+  }
+}
+
+pub view PatternButtons(current: Pattern, whose: Str = "", on.change: Change) {
   <div class="row end">
-    <button class="small ghost" disabled={current.reserved() == 0} on.click={console.open_all()}>
+    <button
+      class="small ghost"
+      aria-label="Open all{whose}"
+      disabled={current.reserved() == 0}
+      on.click={on.change(:open_all)}
+    >
       "Open all"
     </button>
     <button
       class="small icon"
-      aria-label="Remove the last cabin"
+      aria-label="Remove the last cabin{whose}"
       data-tip="Remove the last cabin"
       disabled={not current.can_shrink()}
-      on.click={console.remove_cabin()}
+      on.click={on.change(:shrink)}
     >
       <Icon name={icons.minus}/>
     </button>
     <button
       class="small icon"
-      aria-label="Add a cabin"
+      aria-label="Add a cabin{whose}"
       data-tip="Add a cabin"
       disabled={not current.can_grow()}
-      on.click={console.add_cabin()}
+      on.click={on.change(:grow)}
     >
       <Icon name={icons.plus}/>
     </button>

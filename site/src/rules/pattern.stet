@@ -51,6 +51,18 @@ pub fn Pattern.cycle(edit self, place: Int) {
   @cabins[place] = origins[(Int(@cabins[place]) + 1) % origins.size]
 }
 
+// What the controller can do to a pattern, whether it's their own or a timetable's.
+pub type Change = cycle(place: Int) | grow | shrink | open_all
+
+pub fn Pattern.apply(edit self, change: Change) {
+  match change {
+    :cycle(place) => @cycle(place)
+    :grow => @grow()
+    :shrink => @shrink()
+    :open_all => @open_all()
+  }
+}
+
 test "a pattern repeats" {
   pattern = Pattern([:wayra, :qhatu, :gradas])
   expected: List<Station?> = [none, :qhatu, :gradas, none, :qhatu]
