@@ -14,6 +14,7 @@ import ./panels/pattern_editor { PatternEditor }
 import ./panels/report { Report }
 import ./panels/scoreboard { Scoreboard }
 import ./panels/suggestion { Suggestion }
+import ./panels/timetable_editor { TimetableEditor }
 import ./panels/waits { Waits }
 import ./rules/best_waits { keep_best }
 import ./rules/line { Line }
@@ -51,6 +52,9 @@ view Page() {
     <div class="panels">
       <Chart morning={console.shift.morning} history={console.shift.history}/>
       <Scoreboard shift={console.shift}/>
+    </div>
+    <div class="panels">
+      <TimetableEditor/>
     </div>
     if console.shows_report {
       <Report

@@ -4,7 +4,9 @@ import ./rules/choice { Choice }
 import ./rules/mornings { Morning }
 import ./rules/pattern { Change }
 import ./rules/shift { Shift, Trouble }
+import ./rules/timetable { Timetable }
 import ./setup { Setup }
+import ./timetables
 
 // Seconds on the line for each second of real time.
 pub const paces = [5, 20, 60]
@@ -16,6 +18,9 @@ pub var shift = Shift(@kept_setup.morning)
 pub var pace = 20
 pub var is_running = false
 pub var shows_report = false
+
+pub live morning = @shift.morning
+pub live timetable = timetables.of(@morning)
 
 var choice = Choice(@kept_setup.own_pattern, is_on_autopilot: @kept_setup.is_on_autopilot)
 pub live is_on_autopilot = @choice.is_on_autopilot
@@ -53,6 +58,20 @@ pub fn edit_pattern(change: Change) {
 pub fn take_suggestion() { @choice.take_suggestion(@shift.suggestion, @shift.now) }
 
 pub fn set_autopilot(is_on: Bool) { @choice.set_autopilot(is_on) }
+
+pub fn add_row(time: Int) { edit_timetable(it => it.add(time)) }
+
+pub fn retime_row(at: Int, time: Int) { edit_timetable(it => it.retime(at, time)) }
+
+pub fn remove_row(at: Int) { edit_timetable(it => it.remove(at)) }
+
+pub fn edit_row(at: Int, change: Change) { edit_timetable(it => it.edit_pattern(at, change)) }
+
+fn edit_timetable<E>(change: fn(edit Timetable) fails E) fails E {
+  var edited = copy @timetable
+  change(edit edited)
+  if edited != @timetable { timetables.set(@morning, edited) }
+}
 
 live current_setup = Setup {
   morning: @shift.morning,

@@ -27,6 +27,65 @@ pub fn set_my_five(tab: BrowserTab) {
   for cabin in ["2: Open", "4: Open", "4: Mirador"] { tab.click("Cabin {cabin}") }
 }
 
+pub const eight_open: List<Text> = List.filled(8, "Open")
+
+// Each row as its time and its cabins, as in "07:40 Open Mirador Open".
+pub fn shown_rows(tab: BrowserTab) -> List<Text> {
+  times = tab.texts(css(".rows time"))
+  List.filled_by(times.size, at => {
+    row_text(times[at], tab.texts(css(".rows > :nth-child({at + 1}) .cabins small")))
+  })
+}
+
+pub fn row_text(time: Str, cabins: [Text]) -> Text { "{time} {cabins.join(" ")}" }
+
+pub fn add_row(tab: BrowserTab, time: Str) {
+  tab.click(role(:button, "Add a row"))
+  tab.type(css(".time-form input"), time)
+  tab.press("enter")
+}
+
+pub fn move_row(tab: BrowserTab, from: Str, to: Str) {
+  tab.click(role(:button, "Move the {from} row"))
+  tab.type(css(".time-form input"), to)
+  tab.press("enter")
+}
+
+// This can shorten a row, but not lengthen it.
+pub fn set_row(tab: BrowserTab, time: Str, cabins: [Text]) {
+  names: List<Text> = ["Open", "Mirador", "Qhatu", "Gradas"]
+  row = shown_rows(tab).first_where(it => it.starts_with(time)) else panic("there's no such row")
+  shown = row.split(' ').list()[1..]
+  for _ in cabins.size..shown.size { tab.click(role(:button, "Remove the last cabin at {time}")) }
+  for place, wanted in cabins {
+    var at = names.find(shown[place]) else panic("that isn't a cabin")
+    while names[at % 4] != wanted {
+      tab.click(role(:button, "Cabin {place + 1} at {time}: {names[at % 4]}"))
+      at += 1
+    }
+  }
+}
+
+pub const two_for_gradas: List<Text> = ["Open", "Gradas", "Open", "Gradas", "Open"]
+
+pub const my_plan: List<Text> = [
+  "07:00 Open Open Open Open Open Open Open Open",
+  "07:04 Open Mirador Open Qhatu Open",
+  "07:30 Open Gradas Open Gradas Open",
+  "07:40 Open Mirador Open",
+]
+
+pub fn write_my_plan(tab: BrowserTab) {
+  choose(tab, :windy)
+  add_row(tab, "07:04")
+  set_row(tab, "07:04", my_five)
+  add_row(tab, "07:40")
+  set_row(tab, "07:40", ["Open", "Mirador", "Open"])
+  add_row(tab, "07:30")
+  expect shown_rows(tab)[2] == row_text("07:30", my_five)
+  set_row(tab, "07:30", two_for_gradas)
+}
+
 pub fn cabin_places(tab: BrowserTab) -> List<Text?> {
   List.filled_by(48, at => tab.attribute(css(".on-rope > :nth-child({at + 1})"), "transform"))
 }
