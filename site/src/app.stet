@@ -34,6 +34,11 @@ var shows_help = false
 
 view Page() {
   var keys = shortcuts.Listener()
+  live marks = if console.follows_timetable {
+    console.timetable.rows.map(row => Int(row.from))
+  } else {
+    []
+  }
 
   <main
     class="console dark"
@@ -50,7 +55,7 @@ view Page() {
       <Conditions/>
     </div>
     <div class="panels">
-      <Chart morning={console.shift.morning} history={console.shift.history}/>
+      <Chart morning={console.shift.morning} history={console.shift.history} marks={@marks}/>
       <Scoreboard shift={console.shift}/>
     </div>
     <div class="panels">
@@ -94,6 +99,7 @@ fn perform(chosen: Action) {
     :run => console.toggle_running()
     :take_suggestion => console.take_suggestion()
     :autopilot => console.set_autopilot(not console.is_on_autopilot)
+    :timetable => console.follow_timetable(not console.follows_timetable)
     :open_all => console.edit_pattern(:open_all)
     :help => {
       console.pause()

@@ -19,8 +19,10 @@ test "the keys work wherever Tab has put the focus" {
   while stops == 0 or not tab.is_focused("Help") {
     for is_on in [true, false] {
       tab.press("p")
+      tab.press("t")
       tab.press("a")
       expect tab.is_visible("Pause") == is_on and tab.is_checked("Autopilot") == is_on
+      expect tab.is_checked("Follow timetable") == is_on
     }
 
     tab.press("?")

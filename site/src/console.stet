@@ -24,7 +24,16 @@ pub live timetable = timetables.of(@morning)
 
 var choice = Choice(@kept_setup.own_pattern, is_on_autopilot: @kept_setup.is_on_autopilot)
 pub live is_on_autopilot = @choice.is_on_autopilot
-pub live pattern = @choice.in_force(@shift.suggestion)
+pub live follows_timetable = @choice.follows_timetable
+live due_row = @timetable.row_at(@shift.now)
+pub live pattern = @choice.in_force(@shift.suggestion, @due_row.pattern)
+
+pub live start_of_row_in_force = if @follows_timetable and not @is_on_autopilot {
+  some(@due_row.from)
+} else {
+  none
+}
+
 pub live taken_at_if_stale = @choice.taken_at_if_stale(@shift.suggestion, @shift.now)
 
 // How much of the next second has gone by, from 0 to 1.
@@ -48,16 +57,20 @@ pub fn begin(morning: Morning) {
 
 pub fn cause(trouble: Trouble) { @shift.cause(trouble) }
 
-// An edit starts from the pattern that's shown, even if that's the autopilot's.
+// An edit starts from the pattern that's shown, even if that's the autopilot's or a row's.
 pub fn edit_pattern(change: Change) {
   var edited = @pattern
   edited.apply(change)
-  @choice = Choice(edited, is_on_autopilot: false)
+  @choice = Choice(edited, is_on_autopilot: false, follows_timetable: false)
 }
 
-pub fn take_suggestion() { @choice.take_suggestion(@shift.suggestion, @shift.now) }
+pub fn take_suggestion() {
+  @choice.take_suggestion(@shift.suggestion, @due_row.pattern, @shift.now)
+}
 
 pub fn set_autopilot(is_on: Bool) { @choice.set_autopilot(is_on) }
+
+pub fn follow_timetable(is_on: Bool) { @choice.follow_timetable(is_on) }
 
 pub fn add_row(time: Int) { edit_timetable(it => it.add(time)) }
 
@@ -105,7 +118,7 @@ fn advance(seconds: F64) {
   @part_second += seconds
   while @part_second >= 1.0 {
     @part_second -= 1.0
-    @shift.tick_as(@choice)
+    @shift.tick_as(@choice, @timetable)
   }
 
   if @shift.is_over() { finish() }

@@ -1,6 +1,7 @@
 import test_tabs { BrowserTab, css, role, wait }
 import ./helpers {
-  cabin_places, evenly_spaced, my_five, open_console, set_my_five, shown_pattern, text_of,
+  cabin_places, eight_open, evenly_spaced, my_five, open_console, row_text, set_my_five,
+  shown_pattern, shown_rows, text_of,
 }
 import ./rules/clock { wait_text }
 import ./rules/pattern { Pattern }
@@ -55,7 +56,17 @@ test "pressing A twice leaves my pattern as it was" {
   expect shown_pattern(tab) == my_five
 }
 
-type Step = autopilot | take_suggestion | open_all | add_cabin | crowd | run | start_over
+type Step =
+  | autopilot
+  | timetable
+  | edit_row
+  | take_suggestion
+  | open_all
+  | add_cabin
+  | crowd
+  | run
+  | start_over
+
 type Steps = List<Step> where it.size <= 10
 
 fn suggested_pattern(tab: BrowserTab) -> List<Text> {
@@ -66,11 +77,13 @@ fn suggested_pattern(tab: BrowserTab) -> List<Text> {
   })
 }
 
-test "my own pattern changes only when I edit it or take a suggestion" (steps: Steps) {
+test "my own pattern changes only by an edit or a suggestion, and a row only by its own edit" (
+  steps: Steps,
+) {
   set_time_limit(180s)
   tab = open_console()
   set_my_five(tab)
-  var mine = copy my_five, is_on = false
+  var mine = copy my_five, is_on = false, planned = copy eight_open, follows = false
   for step in steps {
     shown = shown_pattern(tab)
     match step {
@@ -78,19 +91,31 @@ test "my own pattern changes only when I edit it or take a suggestion" (steps: S
         tab.press("a")
         is_on = not is_on
       }
+      :timetable => {
+        tab.press("t")
+        follows = not follows
+        if follows { is_on = false }
+      }
+      :edit_row => if planned.size > 1 {
+        tab.click(role(:button, "Remove the last cabin at 07:00"))
+        _ = planned.pop()
+      }
       :take_suggestion => {
         tab.press("s")
-        if not is_on { mine = suggested_pattern(tab) }
+        if shown != suggested_pattern(tab) {
+          mine = suggested_pattern(tab)
+          follows = false
+        }
       }
       :open_all => {
         tab.press("o")
         mine = shown.map(_ => "Open")
-        is_on = false
+        (is_on, follows) = (false, false)
       }
       :add_cabin => if shown.size < 12 {
         tab.click(role(:button, "Add a cabin"))
         mine = shown + ["Open"]
-        is_on = false
+        (is_on, follows) = (false, false)
       }
       :crowd => tab.click("Crowd")
       :run => {
@@ -104,10 +129,13 @@ test "my own pattern changes only when I edit it or take a suggestion" (steps: S
       }
     }
 
-    expect tab.is_checked("Autopilot") == is_on
-    expect shown_pattern(tab) == if is_on { suggested_pattern(tab) } else { mine }
+    expect tab.is_checked("Autopilot") == is_on and tab.is_checked("Follow timetable") == follows
+    expect shown_pattern(tab)
+      == if is_on { suggested_pattern(tab) } else if follows { planned } else { mine }
+    expect shown_rows(tab) == [row_text("07:00", planned)]
   }
 
   if is_on { tab.click("Autopilot") }
+  if follows { tab.click("Follow timetable") }
   expect shown_pattern(tab) == mine
 }

@@ -129,3 +129,13 @@ pub fn cabins_on_each_line(tab: BrowserTab, editor: Str) -> List<Int> {
 
   counts.values()
 }
+
+// The longest wait, the riders still waiting, the reserved cabins and the unused seats.
+pub fn reported(tab: BrowserTab) -> List<Text> {
+  wait_words = text_of(tab, ".report h2").replace("The longest wait was ", "")
+  sentences = tab.texts(css(".report .left, .report .reservations")).join(" ")
+  [wait_words] + sentences.split(' ').list().filter_map(word => {
+    number = try word.strip_suffix(".")
+    "{try number.to_int()}"
+  })
+}

@@ -4,6 +4,7 @@ text { fill: var(--muted-foreground); font-size: 12px; text-anchor: middle }
 .rule { stroke: var(--border) }
 .wind rect { fill: #7fa8ff; opacity: 0.13 }
 .transfer text, .transfer path { fill: var(--station) }
+path.mark { fill: var(--primary-text); stroke: var(--primary-text); stroke-opacity: 0.45 }
 
 polyline { fill: none; stroke: var(--station); stroke-width: 2; stroke-linejoin: round }
 .unreserved { --station: var(--muted-foreground); stroke-dasharray: 3 4 }
@@ -12,6 +13,7 @@ polyline { fill: none; stroke: var(--station); stroke-width: 2; stroke-linejoin:
 .legend li { display: flex; gap: 0.4rem; align-items: center; margin: 0 }
 .legend li::before { content: ""; width: 1rem; border-top: 3px solid var(--station) }
 .legend .unreserved::before { border-top-style: dotted }
+.legend .mark::before { width: 2px; height: 1em; border: 0; background: var(--primary-text) }
 
 /* On a phone the chart is less than half size, so it has fewer labels, in larger type. */
 @media (width < 36rem) {

@@ -9,7 +9,8 @@ const bottom = 190
 const plot_width = 720
 const plot_height = 168
 
-pub view Chart(morning: Morning, history: [Sample]) {
+// `marks` are the times of the timetable's rows, while it's being followed.
+pub view Chart(morning: Morning, history: [Sample], marks: [Int]) {
   ceiling = ceiling_of(history)
 
   <section class="card stack chart">
@@ -17,6 +18,9 @@ pub view Chart(morning: Morning, history: [Sample]) {
     <svg viewBox="0 0 790 212" role="img" aria-label="Each station's longest wait since 07:00">
       <Forecast morning={morning}/>
       <Axes ceiling={ceiling}/>
+      for time in marks {
+        <path class="mark" d="M{x_of(time)} {bottom}l-4 6h8zv-{plot_height}"/>
+      }
       <polyline class="unreserved" points={points(history, ceiling, it => it.unreserved)}/>
       for at, station in origins key at {
         <polyline class="for-{station.name}" points={points(history, ceiling, it => it.waits[at])}/>
@@ -25,6 +29,7 @@ pub view Chart(morning: Morning, history: [Sample]) {
     <ul class="legend">
       for station in origins { <li class="for-{station.name}">{station.label}</li> }
       <li class="unreserved">"Worst station with no empty cabins"</li>
+      if not marks.is_empty() { <li class="mark">"Timetable row"</li> }
     </ul>
   </section>
 }

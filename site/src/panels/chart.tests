@@ -1,5 +1,5 @@
 import test_tabs { BrowserTab, css }
-import ../helpers { open_console, run_until, seconds_in, text_of }
+import ../helpers { add_row, open_console, run_until, seconds_in, text_of }
 
 with test_tabs
 
@@ -41,4 +41,14 @@ test "another morning has its own forecast" {
   tab.click("August winds")
   expect text_of(tab, ".chart .wind") == "Stiff breeze | Strong wind | Gale"
   expect text_of(tab, ".chart .transfer") == "+50 riders | +50 riders"
+}
+
+test "the chart marks each row's time while I follow the timetable" {
+  tab = open_console()
+  add_row(tab, "07:30")
+  expect tab.count(css(".chart .mark")) == 0
+  tab.press("t")
+  expect tab.count(css("path.mark")) == 2 and text_of(tab, ".legend .mark") == "Timetable row"
+  expect tab.count(css("path.mark[d^='M48 ']")) == 1
+    and tab.count(css("path.mark[d^='M408 ']")) == 1
 }

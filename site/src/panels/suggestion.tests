@@ -1,5 +1,5 @@
 import test_tabs { BrowserTab, css, role, wait }
-import ../helpers { choose, open_console, run_until, shown_pattern, text_of }
+import ../helpers { choose, eight_open, open_console, run_until, shown_pattern, text_of }
 
 with test_tabs
 
@@ -139,4 +139,30 @@ test "taking a suggestion at each warning starts the five minutes again, and can
   wait(1s)
   expect text_of(tab, ".report h2") == "The longest wait was 17m 24s"
   expect text_of(tab, ".report .best") == "Your best: 17m 24s"
+}
+
+test "there's no warning while I follow the timetable, and a suggestion that comes back keeps its time" {
+  tab = open_console()
+  take_at_five_past(tab)
+  tab.press("t")
+  run_until(tab, "07:11")
+  expect warning(tab) == ""
+  tab.press("t")
+  expect warning(tab) == stale_from_five_past
+}
+
+test "taking a suggestion switches the timetable off, even if my own pattern was that already" {
+  tab = open_console()
+  tab.click("Cabin 1 at 07:00: Open")
+  tab.press("t")
+  tab.click("Use this pattern")
+  expect not tab.is_checked("Follow timetable") and shown_pattern(tab) == eight_open
+}
+
+test "S leaves the timetable on while the suggestion is what's shown, just like the button" {
+  tab = open_console()
+  tab.click("Cabin 1: Open")
+  tab.press("t")
+  tab.press("s")
+  expect tab.is_checked("Follow timetable") and tab.is_disabled("Use this pattern")
 }

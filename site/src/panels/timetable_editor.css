@@ -8,6 +8,7 @@ li {
   padding: 0.5rem 1rem;
   border-top: 1px solid var(--border);
 }
+li[aria-current=true] { background: color-mix(in srgb, var(--primary) 20%, transparent); box-shadow: inset 3px 0 var(--primary-text) }
 li > :global(.row) { --gap: 0.25rem }
 li :global(button.small:not(.icon)) { padding-inline: 0.4rem }
 .start { display: flex; align-items: center }

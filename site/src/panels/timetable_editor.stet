@@ -10,6 +10,15 @@ pub view TimetableEditor() {
     <header class="row">
       <h2>"Timetable"</h2>
       <small class="muted">{console.morning.label}</small>
+      <label>
+        <input
+          type="checkbox"
+          role="switch"
+          checked={console.follows_timetable}
+          on.change={console.follow_timetable(checked)}
+        />
+        "Follow timetable"
+      </label>
     </header>
     <Rows key={console.morning}/>
   </section>
@@ -28,7 +37,7 @@ view Rows() {
 
   <ol class="rows">
     for at, row in console.timetable.rows {
-      <li>
+      <li aria-current={row.from == console.start_of_row_in_force}>
         <RowEditor at={at} row={row} on.retime={@asking = :new_time(row.from)}/>
         if @asking == :new_time(row.from) {
           <TimeForm

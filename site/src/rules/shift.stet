@@ -11,6 +11,7 @@ import ./pattern { Pattern, all_open }
 import ./rope { Wind }
 import ./score { Sample, sample }
 import ./stations { Origin }
+import ./timetable { Timetable }
 
 // The line opens early enough for its first cabins to reach the bottom before the shift begins.
 const warm_up = 5 * minute
@@ -70,8 +71,17 @@ pub fn Shift.wind(self) -> Wind {
 }
 
 // Lets one second pass, with the controller's line run as they've chosen.
-pub fn Shift.tick_as(edit self, choice: Choice) {
-  spec chosen = if choice.is_on_autopilot { old @suggestion } else { choice.own }
+pub fn Shift.tick_as(edit self, choice: Choice, plan: Timetable) {
+  require @now >= rush_start
+
+  spec chosen = if choice.is_on_autopilot {
+    old @suggestion
+  } else if choice.follows_timetable {
+    plan.row_at(old @now).pattern
+  } else {
+    choice.own
+  }
+
   claim has_followed(old @line, @line, chosen)
 
   // The morning is marked just when the autopilot has run a second of it.
@@ -79,7 +89,7 @@ pub fn Shift.tick_as(edit self, choice: Choice) {
     == (old @has_used_autopilot or (choice.is_on_autopilot and @now > old @now))
 
   if choice.is_on_autopilot and not @is_over() { @has_used_autopilot = true }
-  @tick(choice.in_force(@suggestion))
+  @tick(choice.in_force(@suggestion, plan.row_at(@now).pattern))
 }
 
 // Lets one second pass.

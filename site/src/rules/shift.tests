@@ -155,7 +155,7 @@ test "one second on autopilot marks the morning, unless that's already over" {
   second = each(0, 1800, 3599, 3600)
   var shift = Shift(:ordinary)
   for at in 0..=3600 {
-    shift.tick_as(Choice(all_open, is_on_autopilot: at == second))
+    shift.tick_as(Choice(all_open, is_on_autopilot: at == second), Timetable())
   }
 
   expect shift.has_used_autopilot == (second < 3600)
@@ -167,7 +167,10 @@ test "the same patterns at the same times give the waits that they always have" 
     var shift = Shift(morning)
     shift.run(10 * minute)
     shift.run(20 * minute, Pattern([:wayra, :mirador, :wayra, :qhatu, :wayra]))
-    while not shift.is_over() { shift.tick_as(Choice(all_open, is_on_autopilot: true)) }
+    while not shift.is_over() {
+      shift.tick_as(Choice(all_open, is_on_autopilot: true), Timetable())
+    }
+
     total = origins.sum(at => shift.line.platform(at).total_wait(shift.now))
     (worst_wait(shift.line, shift.now), total)
   })
