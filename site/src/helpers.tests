@@ -139,3 +139,8 @@ pub fn reported(tab: BrowserTab) -> List<Text> {
     "{try number.to_int()}"
   })
 }
+
+// The same four figures, from the rehearsal that's shown.
+pub fn rehearsed(tab: BrowserTab) -> List<Text> {
+  tab.texts(css(".rehearsal dl > :not(.at-station) dd"))
+}

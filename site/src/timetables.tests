@@ -1,7 +1,7 @@
 import test_tabs { BrowserTab, css }
 import ./helpers {
-  choose, eight_open, my_five, my_plan, open_console, reported, run_until, set_row, shown_pattern,
-  shown_rows, text_of, two_for_gradas, write_my_plan,
+  choose, eight_open, my_five, my_plan, open_console, rehearsed, reported, run_until, set_row,
+  shown_pattern, shown_rows, text_of, two_for_gradas, write_my_plan,
 }
 
 with test_tabs
@@ -60,6 +60,8 @@ test "removing the row in force brings back the one before it, from the next sec
   run_until(tab, "07:35")
   tab.click("Remove the 07:30 row")
   expect tab.is_checked("Follow timetable") and shown_pattern(tab) == my_five
+  tab.click("Rehearse")
+  expect rehearsed(tab)[0] == "17m 35s" and rehearsed(tab)[3] == "369"
   run_until(tab, "07:39")
   expect shown_pattern(tab) == my_five
   run_until(tab, "07:40")

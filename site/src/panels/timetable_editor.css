@@ -1,3 +1,11 @@
+.sides { display: grid; grid-template-columns: minmax(0, 1fr); gap: 0.75rem 2rem; align-items: start }
+
+/* Beside a long timetable, the rehearsal stays in view. */
+@media (width > 48rem) {
+  .sides { grid-template-columns: 19rem minmax(0, 1fr) }
+  .figures { position: sticky; top: 0.75rem }
+}
+
 .rows { margin: 0; padding: 0; list-style: none }
 li {
   display: flex;
@@ -22,7 +30,7 @@ time { font-size: 1rem; font-weight: 700 }
 .time-form input { width: 6rem }
 
 /* Where there's room for twelve cabins beside them, the time and the buttons share their line. */
-.timetable { container-type: inline-size }
+.plan { container-type: inline-size }
 @container (width > 51rem) {
   .start { width: 6rem }
   li > :global(.row) { order: 1 }

@@ -4,6 +4,7 @@ import ../console
 import ../rules/clock { read_time, time_text }
 import ../rules/timetable { Refusal, Row, Start }
 import ./pattern_editor { CabinButtons, PatternButtons, ShutOutWarning }
+import ./rehearsal { Rehearsal }
 
 pub view TimetableEditor() {
   <section class="card stack timetable">
@@ -20,7 +21,10 @@ pub view TimetableEditor() {
         "Follow timetable"
       </label>
     </header>
-    <Rows key={console.morning}/>
+    <div class="sides">
+      <div class="figures"><Rehearsal morning={console.morning} plan={console.timetable}/></div>
+      <div class="stack plan"><Rows key={console.morning}/></div>
+    </div>
   </section>
 }
 
