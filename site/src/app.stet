@@ -19,6 +19,7 @@ import ./panels/waits { Waits }
 import ./rules/best_waits { keep_best }
 import ./rules/line { Line }
 import ./rules/shift { Shift }
+import ./timetables
 
 // Whatever the page does, a rider who enters one of a shift's three lines enters them all.
 claim never uses Line.enter except [Shift.enter]
@@ -29,6 +30,10 @@ claim never uses Line.run except [Shift.tick]
 // No second escapes the record of who ran it, and no best is kept without consulting that record.
 claim never uses Shift.tick except [Shift.new, Shift.tick_as]
 claim never uses keep_best except [bests.save]
+
+// A timetable changes only by an edit to its rows, or by keeping a morning once that's confirmed.
+claim never uses timetables.set except [timetables.edit_rows, timetables.keep]
+claim before timetables.keep(_) { dialog.confirm returned true }
 
 var shows_help = false
 

@@ -4,7 +4,6 @@ import ./rules/choice { Choice }
 import ./rules/mornings { Morning }
 import ./rules/pattern { Change }
 import ./rules/shift { Shift, Trouble }
-import ./rules/timetable { Timetable }
 import ./setup { Setup }
 import ./timetables
 
@@ -72,18 +71,14 @@ pub fn set_autopilot(is_on: Bool) { @choice.set_autopilot(is_on) }
 
 pub fn follow_timetable(is_on: Bool) { @choice.follow_timetable(is_on) }
 
-pub fn add_row(time: Int) { edit_timetable(it => it.add(time)) }
+pub fn add_row(time: Int) { timetables.edit_rows(@morning, it => it.add(time)) }
 
-pub fn retime_row(at: Int, time: Int) { edit_timetable(it => it.retime(at, time)) }
+pub fn retime_row(at: Int, time: Int) { timetables.edit_rows(@morning, it => it.retime(at, time)) }
 
-pub fn remove_row(at: Int) { edit_timetable(it => it.remove(at)) }
+pub fn remove_row(at: Int) { timetables.edit_rows(@morning, it => it.remove(at)) }
 
-pub fn edit_row(at: Int, change: Change) { edit_timetable(it => it.edit_pattern(at, change)) }
-
-fn edit_timetable<E>(change: fn(edit Timetable) fails E) fails E {
-  var edited = copy @timetable
-  change(edit edited)
-  if edited != @timetable { timetables.set(@morning, edited) }
+pub fn edit_row(at: Int, change: Change) {
+  timetables.edit_rows(@morning, it => it.edit_pattern(at, change))
 }
 
 live current_setup = Setup {

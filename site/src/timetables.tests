@@ -1,7 +1,7 @@
 import test_tabs { BrowserTab, css }
 import ./helpers {
-  choose, eight_open, my_five, my_plan, open_console, rehearsed, reported, run_until, set_row,
-  shown_pattern, shown_rows, text_of, two_for_gradas, write_my_plan,
+  choose, eight_open, my_five, my_plan, open_console, rehearsed, reported, row_text, run_until,
+  set_row, shown_pattern, shown_rows, text_of, two_for_gradas, write_my_plan,
 }
 
 with test_tabs
@@ -41,6 +41,7 @@ test "the autopilot overrides the timetable, which then takes over again" {
   expect shown_pattern(tab) == two_for_gradas and highlighted(tab) == "07:30"
   run_until(tab, "08:00")
   expect reported(tab) == ["21m 54s", "3", "82", "244"] and text_of(tab, ".best") == ""
+  expect not tab.is_visible("Keep as timetable")
 }
 
 test "an edit to my pattern starts from the row in force, and switches the timetable off" {
@@ -68,6 +69,11 @@ test "removing the row in force brings back the one before it, from the next sec
   expect shown_pattern(tab) == ["Open", "Mirador", "Open"]
   run_until(tab, "08:00")
   expect reported(tab)[0] == "18m 48s" and reported(tab)[3] == "282"
+
+  // What's kept is what ran, and the switch stays on.
+  for control in ["Keep as timetable", "Replace it"] { tab.click(control) }
+  expect shown_rows(tab) == my_plan[..3] + [row_text("07:35", my_five), my_plan[3]]
+  expect tab.is_checked("Follow timetable") and rehearsed(tab) == ["–", "–", "–", "–"]
 }
 
 test "choosing another morning leaves the switch alone, and follows that morning's timetable" {

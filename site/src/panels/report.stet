@@ -7,6 +7,7 @@ import ../rules/mornings { Morning }
 import ../rules/score { worst_wait }
 import ../rules/shift { Shift }
 import ../rules/stations { Station, origins }
+import ../timetables
 import ./morning_picker { Best }
 
 data Row { station: Station, riders: Int, average: Int, longest: Int, unreserved: Int }
@@ -44,6 +45,7 @@ pub view Report(shift: Shift, on.close, on.begin: Morning) {
           "You used the autopilot, so this morning doesn't count toward your best."
         </small>
       }
+      if not shift.has_used_autopilot { <KeepButton shift={shift}/> }
       <footer class="row">
         <button class="ghost" on.click={on.close()}>"Look at the line"</button>
         <button on.click={on.begin(next)}>"Next: {next.label}"</button>
@@ -51,6 +53,32 @@ pub view Report(shift: Shift, on.close, on.begin: Morning) {
       </footer>
     </div>
   </dialog.Dialog>
+}
+
+view KeepButton(shift: Shift) {
+  var is_kept = false
+
+  action ask_to_keep() {
+    skip if running
+
+    detail = "It replaces the timetable for “{shift.morning.label}” with the patterns that you ran."
+    if await dialog.confirm(
+      "Keep this morning as its timetable?",
+      detail: detail,
+      accept: "Replace it",
+      decline: "Cancel",
+    ) {
+      timetables.keep(shift)
+      @is_kept = true
+    }
+  }
+
+  <div class="row">
+    <button on.click={ask_to_keep()}>"Keep as timetable"</button>
+    <small class="success" role="status">
+      if @is_kept { "Kept." }
+    </small>
+  </div>
 }
 
 view StationTable(rows: List<Row>) {

@@ -1,5 +1,8 @@
 import test_tabs { css, role, wait }
-import ../helpers { open_console, run_until, set_my_five, text_of }
+import ../helpers {
+  choose, eight_open, my_five, open_console, rehearsed, reported, row_text, run_until, set_my_five,
+  shown_rows, text_of,
+}
 import ../rules/pattern { Pattern }
 
 with test_tabs
@@ -82,4 +85,39 @@ test "every way out of the report gives the focus back to the run button" {
     tab.press_in(way_out, "enter")
     expect tab.is_focused(css(".run"))
   }
+}
+
+test "a morning that I ran by hand becomes its timetable once I confirm" {
+  set_time_limit(180s)
+  tab = open_console()
+  run_until(tab, "07:10")
+  set_my_five(tab)
+  run_until(tab, "07:45")
+  tab.click("Open all")
+  run_until(tab, "08:00")
+  figures = reported(tab)
+  expect (figures[0], figures[2], figures[3]) == ("27m 38s", "66", "95")
+
+  for control in ["Keep as timetable", "Cancel"] { tab.press_in(control, "enter") }
+  expect shown_rows(tab).size == 1 and text_of(tab, ".report [role=status].success") == ""
+  for control in ["Keep as timetable", "Replace it"] { tab.press_in(control, "enter") }
+  expect tab.is_visible("Kept.") and tab.is_focused("Keep as timetable")
+  tab.press("escape")
+  expect shown_rows(tab) == [
+    row_text("07:00", eight_open),
+    row_text("07:10", my_five),
+    row_text("07:45", eight_open[..5]),
+  ]
+  tab.click("Rehearse")
+  expect rehearsed(tab) == figures and not tab.is_checked("Follow timetable")
+  choose(tab, :windy)
+  expect shown_rows(tab).size == 1
+}
+
+test "a morning with added trouble can be kept too" {
+  set_time_limit(120s)
+  tab = open_console()
+  tab.click("Gust")
+  run_until(tab, "08:00")
+  expect tab.is_enabled("Keep as timetable")
 }

@@ -1,4 +1,4 @@
-import ./clock { minute, rush_start }
+import ./clock { minute, rush_start, time_text }
 import ./pattern { Pattern }
 
 type Minutes = Int where 0 <= it < 60
@@ -25,4 +25,31 @@ test "a rehearsal gives what pausing on each row's minute and setting it by hand
   }
 
   expect rehearse(morning, plan) == figures_of(by_hand)
+
+  // Keeping that morning gives a timetable that runs the same, with no row like the one before.
+  kept = Timetable.of_minutes(by_hand.minute_patterns)
+  for minutes in 0..60 {
+    time = rush_start + minutes * minute
+    expect kept.row_at(time).pattern == plan.row_at(time).pattern
+  }
+
+  for at in 1..kept.rows.size { expect kept.rows[at].pattern != kept.rows[at - 1].pattern }
+}
+
+test "a pattern that's set after a minute's first second is kept from the next minute" {
+  set_at = rush_start + 10 * minute + each(1, 30, 60)
+  var shift = Shift(:ordinary)
+  while shift.now < set_at { shift.tick(all_open) }
+  while shift.now < rush_start + 45 * minute {
+    shift.tick(Pattern([:wayra, :mirador, :wayra, :qhatu, :wayra]))
+  }
+
+  while not shift.is_over() {
+    shift.tick(Pattern([:wayra, :wayra, :wayra, :wayra, :wayra]))
+  }
+
+  kept = Timetable.of_minutes(shift.minute_patterns)
+  expect kept.rows.map(row => time_text(row.from)) == ["07:00", "07:11", "07:45"]
+  expect rehearse(:ordinary, kept)
+    is Figures { longest_wait: 1720, reserved_cabins: 64, unused_seats: 83, .. }
 }

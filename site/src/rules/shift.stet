@@ -33,6 +33,8 @@ pub type Shift {
   // This is renewed once a minute, so that it holds still long enough to be read.
   pub readonly suggestion: Pattern = all_open,
   pub readonly history: List<Sample> = [],
+  // The pattern that ran the first second of each minute since 07:00.
+  pub readonly minute_patterns: List<Pattern> = [],
   pub readonly has_added_trouble: Bool = false,
   pub readonly has_used_autopilot: Bool = false,
   demand: Demand,
@@ -104,10 +106,15 @@ pub fn Shift.tick(edit self, pattern: Pattern) {
   // The controller's pattern is the one that their own line runs.
   claim has_followed(old @line, @line, pattern)
 
+  // It's noted down just when this is the first second of one of the rush's minutes.
+  spec is_noted = 7 * 3600 <= old @now < 8 * 3600 and old @now % 60 == 0
+  claim @minute_patterns == old @minute_patterns + if is_noted { [pattern] } else { [] }
+
   claim @now == if old @is_over() { old @now } else { old @now + 1 }
   claim @has_used_autopilot == old @has_used_autopilot
 
   if @is_over() { return }
+  if @now >= rush_start and @now % minute == 0 { @minute_patterns.push(pattern) }
   wind = @wind()
   @now += 1
   for rider in @demand.arrivals(@now) {

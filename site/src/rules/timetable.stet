@@ -19,6 +19,29 @@ pub fn Timetable.new() -> Timetable {
   Timetable { rows: [Row { from: rush_start, pattern: all_open }] }
 }
 
+// Makes a timetable from one pattern for each minute since 07:00.
+pub fn Timetable.of_minutes(patterns: [Pattern]) -> Timetable {
+  require 1 <= patterns.size <= 60
+
+  // There's a row for the first minute and for each that differs from the one before, and no other.
+  claim every row: Row {
+    at = (row.from - 7 * 3600) / 60
+    result.rows.has(row)
+      == (at < patterns.size
+        and row.pattern == patterns[at]
+        and (at == 0 or patterns[at] != patterns[at - 1]))
+  }
+
+  var rows = List<Row>()
+  for at, pattern in patterns {
+    if at == 0 or pattern != patterns[at - 1] {
+      rows.push(Row { from: rush_start + at * minute, pattern })
+    }
+  }
+
+  Timetable { rows }
+}
+
 // This row's time has come, and no later one's has.
 pub spec fn Timetable.is_latest(self, row: Row, time: Int) -> Bool {
   row.from <= time and every other in @rows { other.from <= row.from or other.from > time }
