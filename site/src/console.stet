@@ -21,7 +21,12 @@ pub var shows_report = false
 pub live morning = @shift.morning
 pub live timetable = timetables.of(@morning)
 
-var choice = Choice(@kept_setup.own_pattern, is_on_autopilot: @kept_setup.is_on_autopilot)
+var choice = Choice(
+  @kept_setup.own_pattern,
+  is_on_autopilot: @kept_setup.is_on_autopilot,
+  follows_timetable: @kept_setup.follows_timetable,
+)
+
 pub live is_on_autopilot = @choice.is_on_autopilot
 pub live follows_timetable = @choice.follows_timetable
 live due_row = @timetable.row_at(@shift.now)
@@ -85,6 +90,7 @@ live current_setup = Setup {
   morning: @shift.morning,
   own_pattern: @choice.own,
   is_on_autopilot: @is_on_autopilot,
+  follows_timetable: @follows_timetable,
 }
 
 task keep_setup {

@@ -1,3 +1,4 @@
+import json
 import test_tabs { BrowserTab, css, open_tab, role, wait }
 import ./diagram/layout
 import ./rules/mornings { Morning }
@@ -143,4 +144,10 @@ pub fn reported(tab: BrowserTab) -> List<Text> {
 // The same four figures, from the rehearsal that's shown.
 pub fn rehearsed(tab: BrowserTab) -> List<Text> {
   tab.texts(css(".rehearsal dl > :not(.at-station) dd"))
+}
+
+// These names are in people's browsers. Each row starts so many seconds after 07:00.
+pub fn saved_timetable(starts: [Int], cabins: [Text]) -> Text {
+  rows = starts.map(it => json.fill(`{"from":?,"pattern":{"cabins":?}}`, 25200 + it, cabins))
+  "\{\"rows\":[{rows.join(",")}]}"
 }

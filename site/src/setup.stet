@@ -4,7 +4,13 @@ import storage
 import ./rules/mornings { Morning }
 import ./rules/pattern { Pattern, all_open }
 
-pub data Setup { morning: Morning, own_pattern: Pattern, is_on_autopilot: Bool }
+pub data Setup {
+  morning: Morning,
+  own_pattern: Pattern,
+  is_on_autopilot: Bool,
+  follows_timetable: Bool = false,
+}
+
 Setup is Json { is_on_autopilot as "is_following" }
 
 const first_visit = Setup { morning: :ordinary, own_pattern: all_open, is_on_autopilot: false }

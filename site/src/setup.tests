@@ -1,5 +1,7 @@
 import test_tabs { BrowserTab, css, open_tab }
-import ./helpers { choose, my_five, open_console, run_until, set_my_five, shown_pattern, text_of }
+import ./helpers {
+  add_row, choose, my_five, open_console, run_until, set_my_five, shown_pattern, text_of,
+}
 
 with test_tabs
 
@@ -94,6 +96,20 @@ test "a saved setup is read by its names" {
   tab.reload()
   tab.click("Autopilot")
   expect shown_setup(tab) == ("Everything at once", ["Gradas", "Qhatu", "Mirador", "Open"], false)
+
+  // That one is from before there were timetables.
+  expect not tab.is_checked("Follow timetable")
+}
+
+test "a reload keeps the timetable's switch, under the autopilot too, and my pattern behind it" {
+  tab = open_console()
+  set_my_five(tab)
+  for key in ["t", "a"] { tab.press(key) }
+  tab.reload()
+  expect tab.is_checked("Follow timetable") and tab.is_checked("Autopilot")
+  for key in ["a", "t"] { tab.press(key) }
+  tab.reload()
+  expect not tab.is_checked("Follow timetable") and shown_pattern(tab) == my_five
 }
 
 test "a saved setup that can't be read or isn't valid gives a first visit, and costs no best" {
@@ -123,6 +139,7 @@ test "the console still works when nothing can be saved" {
   tab = open_console()
   tab.set_storage_full(true)
   set_my_five(tab)
+  add_row(tab, "07:30")
   run_until(tab, "07:01")
-  expect shown_pattern(tab) == my_five
+  expect shown_pattern(tab) == my_five and text_of(tab, ".rows time") == "07:00 | 07:30"
 }

@@ -1,9 +1,26 @@
-// Each morning's timetable, as this tab has it.
+// Each morning's timetable, as this tab has it and as the browser keeps it.
+import storage
 import ./rules/mornings { Morning }
 import ./rules/shift { Shift }
 import ./rules/timetable { Timetable }
 
-var timetables = Morning.all.map(_ => Timetable())
+// Each has a key of its own, so that saving or losing one leaves the others alone.
+live saved_ordinary = storage.slot("timetable-ordinary", Timetable())
+live saved_windy = storage.slot("timetable-windy", Timetable())
+live saved_market = storage.slot("timetable-market", Timetable())
+live saved_worst = storage.slot("timetable-worst", Timetable())
+
+// These are read once, as the page loads, and don't follow what other tabs save.
+var timetables = Morning.all.map(morning => last_saved(morning))
+
+fn last_saved(morning: Morning) -> Timetable {
+  match morning {
+    :ordinary => @saved_ordinary.value
+    :windy => @saved_windy.value
+    :market => @saved_market.value
+    :worst => @saved_worst.value
+  }
+}
 
 pub fn of(morning: Morning) -> Timetable { @timetables[Int(morning)] }
 
@@ -19,4 +36,12 @@ pub fn keep(shift: Shift) {
   set(shift.morning, Timetable.of_minutes(shift.minute_patterns))
 }
 
-fn set(morning: Morning, timetable: Timetable) { @timetables[Int(morning)] = timetable }
+fn set(morning: Morning, timetable: Timetable) {
+  @timetables[Int(morning)] = timetable
+  match morning {
+    :ordinary => @saved_ordinary.set(timetable)
+    :windy => @saved_windy.set(timetable)
+    :market => @saved_market.set(timetable)
+    :worst => @saved_worst.set(timetable)
+  }
+}

@@ -1,7 +1,8 @@
 import test_tabs { BrowserTab, css }
 import ./helpers {
-  choose, eight_open, my_five, my_plan, open_console, rehearsed, reported, row_text, run_until,
-  set_row, shown_pattern, shown_rows, text_of, two_for_gradas, write_my_plan,
+  add_row, choose, eight_open, move_row, my_five, my_plan, open_console, rehearsed, reported,
+  row_text, run_until, saved_timetable, set_row, shown_pattern, shown_rows, text_of, two_for_gradas,
+  write_my_plan,
 }
 
 with test_tabs
@@ -84,4 +85,91 @@ test "choosing another morning leaves the switch alone, and follows that morning
   expect tab.is_checked("Follow timetable") and shown_pattern(tab) == eight_open
   choose(tab, :ordinary)
   expect shown_pattern(tab) == my_five
+}
+
+test "two tabs leave each other alone, and a reload gets both of their timetables" {
+  set_time_limit(180s)
+  (first, second) = (open_console(), open_console())
+  set_row(first, "07:00", my_five)
+  expect shown_rows(second) == [row_text("07:00", eight_open)]
+  before = first.screen()
+  write_my_plan(second)
+  second.click("Follow timetable")
+  expect first.screen() == before
+
+  first.reload()
+  expect text_of(first, ".morning") == "August winds" and first.is_visible("Start the rush")
+  expect first.is_checked("Follow timetable") and shown_rows(first) == my_plan
+  choose(first, :ordinary)
+  expect shown_rows(first) == [row_text("07:00", my_five)]
+}
+
+test "a reload gets a timetable as it was last changed, and what changes nothing saves nothing" {
+  set_time_limit(120s)
+  (first, second) = (open_console(), open_console())
+  choose(second, :market)
+  add_row(second, "07:20")
+
+  // The first tab hadn't shown this morning yet, and still doesn't get the second's row.
+  choose(first, :market)
+  add_row(first, "07:10")
+  expect text_of(first, ".rows time") == "07:00 | 07:10"
+  add_row(second, "07:30")
+  move_row(first, "07:10", "07:10")
+  add_row(first, "07:10")
+  first.reload()
+  expect text_of(first, ".rows time") == "07:00 | 07:20 | 07:30"
+}
+
+test "each morning's timetable comes back under that morning" {
+  set_time_limit(120s)
+  tab = open_console()
+  for at, morning in reverse Morning.all {
+    choose(tab, morning)
+    add_row(tab, "07:1{at}")
+  }
+
+  tab.reload()
+  for at, morning in reverse Morning.all {
+    choose(tab, morning)
+    expect text_of(tab, ".rows time") == "07:00 | 07:1{at}"
+    expect tab.stored(:local, "timetable-{morning.name}") is not none
+  }
+}
+
+test "a saved timetable that can't be read or isn't valid starts afresh, and costs nothing else" {
+  set_time_limit(180s)
+  tab = open_console()
+  set_row(tab, "07:00", my_five)
+  choose(tab, :windy)
+  tab.press("t")
+  tab.store(:local, "bests", `{"waits":{"windy":900}}`)
+  tab.store(:local, "timetable-windy", saved_timetable([0, 1800], ["qhatu"]))
+  tab.reload()
+  expect shown_rows(tab) == ["07:00 Qhatu", "07:30 Qhatu"]
+
+  for bad in [
+    saved_timetable([0, 240, 1800, 1800], ["qhatu"]),
+    saved_timetable([0, 1800, 240], ["qhatu"]),
+    saved_timetable([60], ["qhatu"]),
+    saved_timetable([0, 90], ["qhatu"]),
+    saved_timetable([0, 3600], ["qhatu"]),
+    saved_timetable([], ["qhatu"]),
+    saved_timetable([0], []),
+    saved_timetable([0], ["centro"]),
+    "nonsense",
+  ] {
+    tab.store(:local, "timetable-windy", bad)
+    tab.reload()
+    expect shown_rows(tab) == [row_text("07:00", eight_open)]
+  }
+
+  expect text_of(tab, ".morning") == "August winds" and tab.is_checked("Follow timetable")
+  add_row(tab, "07:10")
+  tab.reload()
+  expect text_of(tab, ".rows time") == "07:00 | 07:10"
+  choose(tab, :ordinary)
+  tab.click(css(".morning"))
+  expect shown_rows(tab) == [row_text("07:00", my_five)]
+    and text_of(tab, ".best") == "Your best: 15m 00s"
 }

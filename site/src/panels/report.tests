@@ -110,6 +110,8 @@ test "a morning that I ran by hand becomes its timetable once I confirm" {
   ]
   tab.click("Rehearse")
   expect rehearsed(tab) == figures and not tab.is_checked("Follow timetable")
+  tab.reload()
+  expect shown_rows(tab).size == 3
   choose(tab, :windy)
   expect shown_rows(tab).size == 1
 }

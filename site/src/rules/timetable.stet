@@ -1,19 +1,24 @@
 // A plan for one morning: which pattern to run, from which minute.
+import json { Json }
 import ./clock { minute, rush_end, rush_start }
 import ./pattern { Change, Pattern, all_open }
 
 pub type Start = Int where rush_start <= it < rush_end and it % minute == 0
 
 pub data Row { key from: Start, pattern: Pattern }
+pub Row is Json
 
 pub type Refusal = taken(Start) | unusable
 
 pub type Timetable { pub readonly rows: List<Row> }
   claim @rows.size > 0 and @rows[0].from == 7 * 3600
   // Rows are listed by time, and no two share a minute.
+  // allow(slow-guard): an hour has 60 minutes, so a longer list breaks this by its 61st row.
   claim every later in 0..@rows.size {
     every earlier in 0..later { @rows[earlier].from < @rows[later].from }
   }
+
+pub Timetable is Json
 
 pub fn Timetable.new() -> Timetable {
   Timetable { rows: [Row { from: rush_start, pattern: all_open }] }
