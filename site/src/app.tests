@@ -69,6 +69,16 @@ test "reading the help pauses the line, and keys do nothing behind it" {
   expect text_of(tab, ".clock") == "07:00"
 }
 
+test "the help explains timetables, and lists their key" {
+  tab = open_console()
+  tab.press("?")
+  for words in ["Follow timetable", "Rehearse", "unused seats"] {
+    expect tab.has_text(css(".help p"), words)
+  }
+
+  expect tab.has_text(css(".help .shortcuts"), "Follow the timetable, or stop")
+}
+
 test "the page survives random use" {
   set_time_limit(120s)
   open_console().run_random_steps(80)

@@ -32,7 +32,21 @@ pub view Help(on.close) {
       </p>
       <p>
         "Five minutes after you take a suggestion, you're warned if the queues call for another. "
-        "A reload keeps your pattern, the chosen morning and the autopilot, and starts again at 07:00."
+        "A reload keeps your pattern, the chosen morning, the switches and your timetables, and "
+        "starts again at 07:00."
+      </p>
+      <p>
+        <strong>"A timetable"</strong>
+        " plans a morning ahead, in the panel below the chart. Each row is a minute and a pattern, "
+        "and you press its time to move it. With “Follow timetable” on, the latest row whose time "
+        "has come runs the line, and the morning counts toward your best. Editing “Your pattern” or "
+        "taking a suggestion switches it off, and the autopilot overrides it."
+      </p>
+      <p>
+        "“Rehearse” shows at once how the timetable would go, with no added trouble. It counts the "
+        "cabins that leave the top reserved, and their unused seats: those still empty after "
+        "boarding at their own station. At 08:00 the report can keep the morning that you ran as "
+        "its timetable, unless the autopilot ran any of it."
       </p>
       <shortcuts.Sheet class="wide-only" commands={commands}/>
       <button class="primary" on.click={on.close()}>"Back to the line"</button>
