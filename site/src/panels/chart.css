@@ -15,11 +15,15 @@ polyline { fill: none; stroke: var(--station); stroke-width: 2; stroke-linejoin:
 .legend .unreserved::before { border-top-style: dotted }
 .legend .mark::before { width: 2px; height: 1em; border: 0; background: var(--primary-text) }
 
+/* Its room is kept, so that the timetable's switch doesn't move when it's pressed. */
+.legend .unused { visibility: hidden }
+
 /* On a phone the chart is less than half size, so it has fewer labels, in larger type. */
 @media (width < 36rem) {
   svg { padding-inline: 1rem 0.25rem; overflow: visible }
   text { font-size: 22px }
   .time { translate: 0 14px }
   polyline { stroke-width: 3.5 }
+  path.mark { stroke-width: 3 }
   .wind text, tspan { display: none }
 }

@@ -29,7 +29,7 @@ pub view Chart(morning: Morning, history: [Sample], marks: [Int]) {
     <ul class="legend">
       for station in origins { <li class="for-{station.name}">{station.label}</li> }
       <li class="unreserved">"Worst station with no empty cabins"</li>
-      if not marks.is_empty() { <li class="mark">"Timetable row"</li> }
+      <li class="mark" class.unused={marks.is_empty()}>"Timetable row"</li>
     </ul>
   </section>
 }

@@ -46,7 +46,7 @@ test "another morning has its own forecast" {
 test "the chart marks each row's time while I follow the timetable" {
   tab = open_console()
   add_row(tab, "07:30")
-  expect tab.count(css(".chart .mark")) == 0
+  expect tab.count(css("path.mark")) == 0 and text_of(tab, ".legend .mark") == ""
   tab.press("t")
   expect tab.count(css("path.mark")) == 2 and text_of(tab, ".legend .mark") == "Timetable row"
   expect tab.count(css("path.mark[d^='M48 ']")) == 1

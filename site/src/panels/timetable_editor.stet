@@ -9,8 +9,10 @@ import ./rehearsal { Rehearsal }
 pub view TimetableEditor() {
   <section class="card stack timetable">
     <header class="row">
-      <h2>"Timetable"</h2>
-      <small class="muted">{console.morning.label}</small>
+      <div class="row">
+        <h2>"Timetable"</h2>
+        <small class="muted">{console.morning.label}</small>
+      </div>
       <label>
         <input
           type="checkbox"

@@ -1,7 +1,7 @@
-import test_tabs { css, role }
+import test_tabs { BrowserTab, css, role }
 import ../helpers {
-  add_row, choose, eight_open, move_row, my_five, my_plan, open_console, row_text, set_row,
-  shown_pattern, shown_rows, text_of, write_my_plan,
+  add_row, cabins_on_each_line, saved_timetable, choose, eight_open, move_row, my_five, my_plan,
+  open_console, row_text, set_row, shown_pattern, shown_rows, text_of, write_my_plan,
 }
 
 with test_tabs
@@ -99,4 +99,46 @@ test "rows can be added, edited, moved and removed by keyboard, and the focus fo
   expect tab.is_focused("Add a row") and text_of(tab, ".rows time") == "07:00"
   for key in ["enter", "escape"] { tab.press(key) }
   expect tab.is_focused("Add a row")
+}
+
+test "sixty full rows fit any screen, and leave my pattern where it was" {
+  set_time_limit(240s)
+  tab = open_console()
+  widths = [320, 390, 800, 1280]
+  gaps = widths.map(width => gap_below_diagram(tab, width))
+  every_minute = List.filled_by(60, minutes => minutes * 60)
+  tab.store(:local, "timetable-ordinary", saved_timetable(every_minute, List.filled(12, "mirador")))
+  tab.reload()
+  tab.press("t")
+  tab.click("Rehearse")
+  move_row(tab, "07:59", "07:30")
+  expect tab.count(css(".rows > li")) == 60 and tab.count(css("path.mark")) == 60
+  for at, width in widths {
+    expect gap_below_diagram(tab, width) == gaps[at]
+    expect not tab.overflows_horizontally(css("html, .timetable"))
+  }
+
+  tab.resize(390, 800)
+  expect cabins_on_each_line(tab, ".rows > :last-child") == [6, 6]
+}
+
+fn gap_below_diagram(tab: BrowserTab, width: Int) -> F64 {
+  tab.resize(width, 800)
+  tab.bounding_box(css(".pattern")).y - tab.bounding_box(css(".diagram")).y
+}
+
+test "on a phone, a refusal comes into view, and the rows stay put when the figures go" {
+  set_time_limit(120s)
+  tab = open_console()
+  tab.resize(390, 800)
+  add_row(tab, "08:00")
+  refusal = tab.bounding_box(role(:alert))
+  expect 0.0 < refusal.y < 801.0 - refusal.height
+
+  heights = ["Rehearse", "Cabin 1 at 07:00: Open"].map(control => {
+    tab.click(control)
+    tab.bounding_box(css(".rows")).y - tab.bounding_box(css(".timetable")).y
+  })
+
+  expect heights[0] == heights[1]
 }
