@@ -67,6 +67,7 @@ view KeepButton(shift: Shift) {
       detail: detail,
       accept: "Replace it",
       decline: "Cancel",
+      is_destructive: true,
     ) {
       timetables.keep(shift)
       @is_kept = true
