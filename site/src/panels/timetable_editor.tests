@@ -127,7 +127,7 @@ fn gap_below_diagram(tab: BrowserTab, width: Int) -> F64 {
   tab.bounding_box(css(".pattern")).y - tab.bounding_box(css(".diagram")).y
 }
 
-test "on a phone, a refusal comes into view, and the rows stay put when the figures go" {
+test "on a phone, a refusal comes into view, and the figures and the switch move no row" {
   set_time_limit(120s)
   tab = open_console()
   tab.resize(390, 800)
@@ -135,10 +135,10 @@ test "on a phone, a refusal comes into view, and the rows stay put when the figu
   refusal = tab.bounding_box(role(:alert))
   expect 0.0 < refusal.y < 801.0 - refusal.height
 
-  heights = ["Rehearse", "Cabin 1 at 07:00: Open"].map(control => {
+  heights = ["Rehearse", "Cabin 1 at 07:00: Open", "Follow timetable"].map(control => {
     tab.click(control)
-    tab.bounding_box(css(".rows")).y - tab.bounding_box(css(".timetable")).y
+    tab.bounding_box(css(".rows")).y - tab.bounding_box(css(".chart")).y
   })
 
-  expect heights[0] == heights[1]
+  expect heights.all(height => height == heights[0])
 }
