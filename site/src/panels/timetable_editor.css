@@ -15,6 +15,8 @@ li {
   margin: 0 -1rem;
   padding: 0.5rem 1rem;
   border-top: 1px solid var(--border);
+  /* Without this, the browser goes over every row's cabins for each frame of the diagram. */
+  contain: content;
 }
 li[aria-current=true] { background: color-mix(in srgb, var(--primary) 20%, transparent); box-shadow: inset 3px 0 var(--primary-text) }
 li > :global(.row) { --gap: 0.25rem }
