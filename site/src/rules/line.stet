@@ -90,6 +90,17 @@ spec fn seats_unused(before: Cabin, after: Cabin, position: Int) -> Int {
   if position == station.meters { 10 - after.riders.size } else { 0 }
 }
 
+// These two also cover the first `count` cabins.
+spec fn all_seats_unused(before: [Cabin], after: [Cabin], moved: Rope, count: Int) -> Int {
+  range_list(0, count)
+    .sum(number => seats_unused(before[number], after[number], moved.place(number)))
+}
+
+spec fn reserved_at_top(cabins: [Cabin], moved: Rope, count: Int) -> Int {
+  range_list(0, count)
+    .count(number => moved.place(number) == 0 and cabins[number].reserved_for is not none)
+}
+
 spec fn keeps_worst_waits(before: [Platform], after: [Platform], now: Int) -> Bool {
   every at, platform in before {
     every wait: Int {
@@ -175,17 +186,10 @@ pub fn Line.run(edit self, now: Int, wind: Wind, pattern: Pattern) {
     == if arrives { at_their_stops(old @cabins, @rope, cabin_count) } else { 0 }
 
   // A reserved cabin is counted as it leaves the top, and its empty seats at its own station.
-  claim @reserved_cabins - old @reserved_cabins == range_list(0, cabin_count).count(number => {
-    arrives and @rope.place(number) == 0 and @cabins[number].reserved_for is not none
-  })
-
-  claim @unused_seats - old @unused_seats == range_list(0, cabin_count).sum(number => {
-    if arrives {
-      seats_unused(old @cabins[number], @cabins[number], @rope.place(number))
-    } else {
-      0
-    }
-  })
+  claim @reserved_cabins - old @reserved_cabins
+    == if arrives { reserved_at_top(@cabins, @rope, cabin_count) } else { 0 }
+  claim @unused_seats - old @unused_seats
+    == if arrives { all_seats_unused(old @cabins, @cabins, @rope, cabin_count) } else { 0 }
 
   // Boarding leaves each station's worst wait of the morning as it was.
   claim keeps_worst_waits(old @platforms, @platforms, now)
@@ -244,6 +248,9 @@ pub fn Line.run(edit self, now: Int, wind: Wind, pattern: Pattern) {
       }
 
       invariant @finished == old @finished + at_their_stops(old @cabins, moved, number)
+      invariant @reserved_cabins == old @reserved_cabins + reserved_at_top(@cabins, moved, number)
+      invariant @unused_seats
+        == old @unused_seats + all_seats_unused(old @cabins, @cabins, moved, number)
 
       station = station_at(@rope.position(number)) else continue
       visit = serve(station, edit @platforms[Int(station)], edit @cabins[number], reservation, now)

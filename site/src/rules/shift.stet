@@ -42,6 +42,7 @@ pub type Shift {
 }
   claim @unreserved.entered == @line.entered and @advised.entered == @line.entered
   claim every cabin in @unreserved.cabins { cabin.reserved_for is none }
+  claim @minute_patterns.size == max(@now - 7 * 3600 + 59, 0) / 60
 
 spec fn has_run_in(before: Line, after: Line, wind: Wind) -> Bool {
   after.rope.meters_run == before.rope.meters_run + before.rope.next_move(wind)
@@ -114,8 +115,8 @@ pub fn Shift.tick(edit self, pattern: Pattern) {
   claim @has_used_autopilot == old @has_used_autopilot
 
   if @is_over() { return }
-  if @now >= rush_start and @now % minute == 0 { @minute_patterns.push(pattern) }
   wind = @wind()
+  if @now >= rush_start and @now % minute == 0 { @minute_patterns.push(pattern) }
   @now += 1
   for rider in @demand.arrivals(@now) {
     invariant identical(@line.rope, old @line.rope)

@@ -24,21 +24,29 @@ pub fn Timetable.new() -> Timetable {
   Timetable { rows: [Row { from: rush_start, pattern: all_open }] }
 }
 
+// The row is one of the first `count` minutes, and is either the first or unlike the one before.
+spec fn is_change(row: Row, patterns: [Pattern], count: Int) -> Bool {
+  at = (row.from - 7 * 3600) / 60
+  at < count and row.pattern == patterns[at] and (at == 0 or patterns[at] != patterns[at - 1])
+}
+
 // Makes a timetable from one pattern for each minute since 07:00.
 pub fn Timetable.of_minutes(patterns: [Pattern]) -> Timetable {
   require 1 <= patterns.size <= 60
 
-  // There's a row for the first minute and for each that differs from the one before, and no other.
   claim every row: Row {
-    at = (row.from - 7 * 3600) / 60
-    result.rows.has(row)
-      == (at < patterns.size
-        and row.pattern == patterns[at]
-        and (at == 0 or patterns[at] != patterns[at - 1]))
+    result.rows.has(row) == is_change(row, patterns, patterns.size)
   }
 
   var rows = List<Row>()
   for at, pattern in patterns {
+    invariant every row: Row { rows.has(row) == is_change(row, patterns, at) }
+    invariant at == 0 or (rows.size > 0 and rows[0].from == rush_start)
+    invariant every row in rows { row.from < rush_start + at * minute }
+    invariant every later in 0..rows.size {
+      every earlier in 0..later { rows[earlier].from < rows[later].from }
+    }
+
     if at == 0 or pattern != patterns[at - 1] {
       rows.push(Row { from: rush_start + at * minute, pattern })
     }
@@ -89,6 +97,9 @@ pub fn Timetable.add(edit self, time: Int) {
         == ((old @rows).has(row) or (row.from == time and row.pattern == old @row_at(time).pattern))
     }
   }
+
+  // So adding a row never changes how the morning runs.
+  claim every now in 7 * 3600..=8 * 3600 { @row_at(now).pattern == old @row_at(now).pattern }
 
   from = @free_start(time)
   @put(Row { from, pattern: @row_at(from).pattern })
