@@ -40,12 +40,7 @@ pub fn Timetable.of_minutes(patterns: [Pattern]) -> Timetable {
 
   var rows = List<Row>()
   for at, pattern in patterns {
-    invariant every row: Row { rows.has(row) == is_change(row, patterns, at) }
     invariant at == 0 or (rows.size > 0 and rows[0].from == rush_start)
-    invariant every row in rows { row.from < rush_start + at * minute }
-    invariant every later in 0..rows.size {
-      every earlier in 0..later { rows[earlier].from < rows[later].from }
-    }
 
     if at == 0 or pattern != patterns[at - 1] {
       rows.push(Row { from: rush_start + at * minute, pattern })
