@@ -42,6 +42,20 @@ pub fn Cabin.admits(self, rider: Rider) -> Bool {
   if @reserved_for is some(station) { not station.is_above(rider.to) } else { true }
 }
 
+// A call needs an open cabin with a free seat. Like any reserved cabin, it also has to have nobody
+// who would still be aboard at its station.
+pub fn Cabin.can_be_called_to(self, station: Station) -> Bool {
+  @reserved_for is none
+    and @riders.size < seats
+    and @riders.all(rider => not station.is_above(rider.to))
+}
+
+pub fn Cabin.reserve(edit self, station: Station) {
+  require @can_be_called_to(station)
+
+  @reserved_for = station
+}
+
 // Lets out the riders whose stop this is, and returns how many they were. A reservation lasts until
 // the cabin gets to its station.
 pub fn Cabin.arrive(edit self, station: Station) -> Int {

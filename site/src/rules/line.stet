@@ -1,9 +1,10 @@
 // The whole line: the rope, its cabins and the platforms, moved on a second at a time.
 import ./cabin { Cabin, Rider, first_in_line, passed_by, seats }
+import ./calls { Calls }
 import ./pattern { Pattern }
 import ./platform { Platform, joined_by }
-import ./rope { Rope, Wind, cabin_count }
-import ./stations { Station, station_at }
+import ./rope { CabinNumber, Rope, Wind, cabin_count }
+import ./stations { Midway, Station, station_at }
 
 pub const wheelchair_pause = 30
 
@@ -13,7 +14,8 @@ pub type Line {
   platforms: List<Platform> = List.filled(Station.all.size, Platform()),
   pub readonly entered: Int = 0,
   pub readonly finished: Int = 0,
-  // How many cabins have left the top reserved, and the seats that their own stations left empty.
+  pub readonly calls: Calls = Calls(),
+  // How many cabins have been reserved, and the seats that their own stations left empty.
   pub readonly reserved_cabins: Int = 0,
   pub readonly unused_seats: Int = 0,
   // Where wheelchairs are being loaded, from the top down, for as long as that pauses the rope.
@@ -145,6 +147,28 @@ pub fn Line.enter(edit self, rider: Rider) {
   @entered += 1
 }
 
+// Reserves the nearest cabin that will do. If there's none, the call waits for one at the top.
+pub fn Line.call(edit self, station: Midway) {
+  if @calls.has(station) { return }
+  nearest = @nearest_to_call(station)
+  @calls.add(station, nearest)
+  number = nearest else return
+  @cabins[number].reserve(station)
+  @reserved_cabins += 1
+}
+
+fn Line.nearest_to_call(self, station: Station) -> CabinNumber? {
+  var nearest: CabinNumber? = none, lowest = -1
+  for number, cabin in @cabins {
+    position = @rope.position(number)
+    if lowest < position < station.meters and cabin.can_be_called_to(station) {
+      (nearest, lowest) = (number, position)
+    }
+  }
+
+  nearest
+}
+
 // Lets the second that ends at `now` pass.
 pub fn Line.run(edit self, now: Int, wind: Wind, pattern: Pattern) {
   // Every cabin moves by the same distance, and so they all stop together.
@@ -211,7 +235,9 @@ pub fn Line.run(edit self, now: Int, wind: Wind, pattern: Pattern) {
 
   if @rope.run(wind) {
     spec moved = @rope
-    reservation = pattern.reservation(@rope.departures())
+    @calls.end_arrived(@rope)
+    var reservation = pattern.reservation(@rope.departures())
+    if reservation is none { reservation = @calls.answer_next(@rope.last_departed()) }
     for number in 0..cabin_count {
       invariant @cabins.size == cabin_count and @platforms.size == Station.all.size
       invariant are_at_their_stations(@platforms)

@@ -1,4 +1,4 @@
-import ./stations { Origin }
+import ./stations { Origin, midway }
 
 // A line with its own clock. In calm weather the first cabin leaves at 12 seconds, and takes 72 to
 // go from one station to the next.
@@ -95,10 +95,71 @@ test "a wheelchair user doesn't pause the rope again by riding through a station
   expect bench.counts() == (0, 0, 1) and bench.line.rope.meters_run == 1000
 }
 
+// Each reserved cabin as its distance from the top and its station, from the top down.
+fn Bench.reserved(self) -> List<(Int, Station)> {
+  var found = List<(Int, Station)>()
+  for number, cabin in @line.cabins {
+    if cabin.reserved_for is some(station) { found.push((@line.rope.position(number), station)) }
+  }
+
+  found.sorted_by(it => it.0)
+}
+
+test "a call takes the nearest cabin above its station, and not one that's in it" {
+  (time, place) = each((11, 715), (12, 660), (13, 665))
+  var bench = Bench {}
+  bench.run_to(time)
+  bench.line.call(:qhatu)
+  expect bench.reserved() == [(place, :qhatu)] and bench.line.reserved_cabins == 1
+}
+
+test "a call passes over a cabin that's reserved or full, down to one that's just leaving the top" {
+  var bench = Bench {}
+  bench.run_to(24, Pattern([:gradas]))
+  bench.add(30, :wayra, :mirador)
+  bench.run_to(72)
+  bench.line.call(:mirador)
+  expect bench.reserved() == [(0, :mirador), (240, :gradas), (300, :gradas)]
+}
+
+test "a call passes over a cabin with a free seat if anyone would still be aboard at the station" {
+  (stop, place) = each((Station.mirador, 300), (Station.qhatu, 240))
+  var bench = Bench {}
+  bench.add(9, :wayra, stop)
+  bench.run_to(72)
+  bench.line.call(:mirador)
+  expect bench.reserved() == [(place, :mirador)]
+}
+
+test "waiting calls take the cabins that would leave open, in the order that they were made" {
+  var bench = Bench {}
+  bench.add(400, :wayra, :centro)
+  bench.run_to(240)
+  for station in [midway[2], midway[0], midway[2]] { bench.line.call(station) }
+  expect bench.reserved().is_empty() and bench.line.calls.waiting == [:gradas, :mirador]
+  bench.run_to(300, Pattern([:wayra, :qhatu]))
+  expect bench.reserved()
+    == [(0, :qhatu), (60, :mirador), (120, :qhatu), (180, :gradas), (240, :qhatu)]
+  expect bench.line.calls.waiting.is_empty() and bench.line.reserved_cabins == 5
+}
+
+test "a call lasts until its own cabin gets there, whatever other cabins do" {
+  var bench = Bench {}
+  bench.run_to(72, Pattern([:mirador]))
+  bench.line.call(:mirador)
+  bench.run_to(155)
+  bench.line.call(:mirador)
+  expect bench.line.calls.has(:mirador) and bench.reserved() == [(355, :mirador)]
+  bench.add(3, :mirador, :centro)
+  bench.run_to(156)
+  expect bench.line.calls.is_empty()
+  expect (bench.line.reserved_cabins, bench.line.unused_seats) == (7, 67)
+}
+
 // The model shares no code with the line. It has only the 25 cabins on the way down, nearest the
 // top first, and shifts them along. Stations are numbered from 0.
 data ModelRider { stop: Int, since: Int, uses_wheelchair: Bool }
-data ModelCabin { riders: List<ModelRider> = [], kept_for: Int = 0 }
+data ModelCabin { riders: List<ModelRider> = [], kept_for: Int = 0, is_called: Bool = false }
 data ModelStation { queue: List<ModelRider> = [], past_waits: List<Int> = [] }
 
 data Model {
@@ -112,12 +173,32 @@ data Model {
   unused_seats: Int = 0,
   stopped_until: Int = 0,
   stopped_for: List<Int> = [],
+  waiting_calls: List<Int> = [],
 }
 
 fn Model.add(edit self, count: Int, here: Int, stop: Int, uses_wheelchair: Bool) {
   edit queue = @stations[here].queue
   queue.grow_by(count, ModelRider { stop, since: @now, uses_wheelchair })
   queue.sort_by(rider => not rider.uses_wheelchair)
+}
+
+fn Model.has_call(self, here: Int) -> Bool {
+  @waiting_calls.has(here) or @cabins[..here * 6].any(car => car.is_called and car.kept_for == here)
+}
+
+fn Model.call(edit self, here: Int) {
+  if @has_call(here) { return }
+  for place in reverse 0..here * 6 {
+    edit car = @cabins[place]
+    is_open = place >= car.kept_for * 6
+    if is_open and car.riders.size < 10 and not car.riders.any(rider => rider.stop > here) {
+      (car.kept_for, car.is_called) = (here, true)
+      @sent_reserved += 1
+      return
+    }
+  }
+
+  @waiting_calls.push(here)
 }
 
 fn Model.tick(edit self, plan: [Origin], wind: Wind) {
@@ -133,6 +214,10 @@ fn Model.shift(edit self, plan: [Origin]) {
   @stopped_for = []
   _ = @cabins.pop()
   @cabins.insert(0, ModelCabin { kept_for: Int(plan[@sent % plan.size]) })
+  if @cabins[0].kept_for == 0 and @waiting_calls.size > 0 {
+    @cabins[0] = ModelCabin { kept_for: @waiting_calls.remove(0), is_called: true }
+  }
+
   if @cabins[0].kept_for > 0 { @sent_reserved += 1 }
   for here in 0..5 {
     edit car = @cabins[here * 6]
@@ -169,6 +254,8 @@ fn Model.expect_to_match(self, line: Line) {
   expect line.reserved_cabins == @sent_reserved and line.unused_seats == @unused_seats
   expect line.rope.seconds_paused == max(@stopped_until - @now, 0)
   expect line.paused_at.map(it => Int(it)) == if @now < @stopped_until { @stopped_for } else { [] }
+  expect line.calls.waiting.map(it => Int(it)) == @waiting_calls
+  for station in midway { expect line.calls.has(station) == @has_call(Int(station)) }
 
   for place, car in @cabins {
     real = line.cabins[(place - @sent).floor_mod(48)]
@@ -192,10 +279,11 @@ fn Model.expect_to_match(self, line: Line) {
 type Few = Int where 0 <= it <= 2
 data Group { from: Station, to: Station, on_foot: u8, in_wheelchairs: Few } where from.is_above(to)
 type Groups = List<Group> where it.size <= 4
+type Presses = List<Midway> where it.size <= 4
 
 // Several groups come in one second, so that wheelchair users often board at two stations at once.
 // A spell is at least a minute, and can end with the cabins anywhere.
-data Spell { groups: Groups, plan: Pattern, wind: Wind, extra_seconds: u8 }
+data Spell { groups: Groups, calls: Presses, plan: Pattern, wind: Wind, extra_seconds: u8 }
 
 test "the line agrees with a plain model" (spells: List<Spell>) {
   var bench = Bench {}, model = Model {}
@@ -208,6 +296,12 @@ test "the line agrees with a plain model" (spells: List<Spell>) {
         bench.add(count, group.from, group.to, uses_wheelchair: uses_wheelchair)
         model.add(count, Int(group.from), Int(group.to), uses_wheelchair)
       }
+    }
+
+    for station in spell.calls {
+      bench.line.call(station)
+      model.call(Int(station))
+      model.expect_to_match(bench.line)
     }
 
     bench.run_to(bench.now + 60 + spell.extra_seconds, spell.plan, spell.wind)

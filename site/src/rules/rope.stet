@@ -49,6 +49,9 @@ pub fn Rope.is_at_stations(self) -> Bool { @meters_run % spacing == 0 }
 // How many cabins have come round to the top station.
 pub fn Rope.departures(self) -> Int { @meters_run / spacing }
 
+// The cabin that came round to the top station last.
+pub fn Rope.last_departed(self) -> CabinNumber { (-@departures()).floor_mod(cabin_count) }
+
 // How far the rope will run in the next second. It never runs a cabin through a station.
 pub fn Rope.next_move(self, wind: Wind) -> Int {
   claim 0 <= result <= wind.speed

@@ -15,8 +15,10 @@ pub Station is Json
 // In the morning everyone travels downhill, so nobody boards at the bottom.
 pub type Origin = Station where it != :centro
 
+pub type Midway = Station where it != :wayra and it != :centro
+
 pub const origins: List<Origin> = [:wayra, :mirador, :qhatu, :gradas]
-pub const midway: List<Origin> = [:mirador, :qhatu, :gradas]
+pub const midway: List<Midway> = [:mirador, :qhatu, :gradas]
 
 pub fn Station.initial(self) -> Text { @label.first_bytes(1) }
 
