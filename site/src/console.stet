@@ -4,6 +4,7 @@ import ./rules/choice { Choice }
 import ./rules/mornings { Morning }
 import ./rules/pattern { Change }
 import ./rules/shift { Shift, Trouble }
+import ./rules/stations { Midway }
 import ./setup { Setup }
 import ./timetables
 
@@ -60,6 +61,8 @@ pub fn begin(morning: Morning) {
 }
 
 pub fn cause(trouble: Trouble) { @shift.cause(trouble) }
+
+pub fn call(station: Midway) { @shift.call(station) }
 
 // An edit starts from the pattern that's shown, even if that's the autopilot's or a row's.
 pub fn edit_pattern(change: Change) {

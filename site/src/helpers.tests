@@ -137,7 +137,7 @@ pub fn reported(tab: BrowserTab) -> List<Text> {
   sentences = tab.texts(css(".report .left, .report .reservations")).join(" ")
   [wait_words] + sentences.split(' ').list().filter_map(word => {
     number = try word.strip_suffix(".")
-    "{try number.to_int()}"
+    (try number.replace(",", "").to_int()).with_commas()
   })
 }
 

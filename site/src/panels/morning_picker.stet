@@ -10,6 +10,9 @@ import ../rules/mornings { Morning }
 // This is a menu, since a Select keeps typed letters from the shortcuts even while it's closed.
 pub view MorningPicker() {
   current = console.shift.morning
+  is_untouched = not console.shift.has_begun()
+    and not console.shift.has_added_trouble
+    and console.shift.line.calls.is_empty()
 
   <menus.Menu class="morning" popup_label="Mornings">
     view label() { {current.label}<Icon name={icons.chevron_down}/> }
@@ -31,7 +34,7 @@ pub view MorningPicker() {
     class="icon"
     aria-label="Start over"
     data-tip="Start over"
-    disabled={not console.shift.has_begun() and not console.shift.has_added_trouble}
+    disabled={is_untouched}
     on.click={ask_to_begin(current)}
   >
     <Icon name={icons.rotate_ccw}/>

@@ -4,6 +4,7 @@ import ../console
 import ../rules/clock { time_text }
 import ../rules/pattern { Change, Pattern }
 import ../rules/stations { Station, midway }
+import ./call_buttons { CallButtons }
 
 pub view PatternEditor() {
   current = console.pattern
@@ -19,6 +20,7 @@ pub view PatternEditor() {
     <p class="summary">{summary(current)}</p>
     <ShutOutWarning current={current}/>
     <StaleWarning taken_at={console.taken_at_if_stale}/>
+    <CallButtons/>
   </section>
 }
 

@@ -10,7 +10,7 @@ import ./mornings { Morning }
 import ./pattern { Pattern, all_open }
 import ./rope { Wind }
 import ./score { Sample, sample }
-import ./stations { Origin }
+import ./stations { Midway, Origin }
 import ./timetable { Timetable }
 
 // The line opens early enough for its first cabins to reach the bottom before the shift begins.
@@ -133,6 +133,11 @@ pub fn Shift.tick(edit self, pattern: Pattern) {
   if @now < rush_start { return }
   if @now % minute == 0 { @renew_suggestion() }
   if @now % sample_gap == 0 { @history.push(sample(@line, @unreserved, @now)) }
+}
+
+// Only the controller's line gets the call. It isn't trouble, and doesn't renew the suggestion.
+pub fn Shift.call(edit self, station: Midway) {
+  if not @is_over() { @line.call(station) }
 }
 
 pub fn Shift.cause(edit self, trouble: Trouble) {

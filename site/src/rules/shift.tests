@@ -177,3 +177,72 @@ test "the same patterns at the same times give the waits that they always have" 
 
   expect figures == [(1150, 1436326), (1109, 1127687), (1092, 1550066), (1416, 1873970)]
 }
+
+// Runs the line up to this time of day, written as in 7_20_06.
+fn Shift.run_to(edit self, time: Int, plan: Pattern = all_open) {
+  @run(time / 10000 * 3600 + time / 100 % 100 * 60 + time % 100 - @now, plan)
+}
+
+// The called cabin leaves the top in just this second.
+fn Shift.expect_departure(edit self, time: Int, station: Station, plan: Pattern = all_open) {
+  @run_to(time - 1, plan)
+  expect @line.calls.waiting.has(station)
+  @tick(plan)
+  number = @line.calls.on_its_way[station]
+  expect @line.rope.position(number) == 0 and @line.cabins[number].reserved_for == station
+}
+
+// Ten riders get in, and the call ends, in just this second.
+fn Shift.expect_boarding(edit self, time: Int, station: Station, plan: Pattern = all_open) {
+  @run_to(time - 1, plan)
+  before = @line.platform(station).boarded
+  expect @line.calls.has(station)
+  @tick(plan)
+  expect @line.platform(station).boarded == before + 10 and not @line.calls.has(station)
+}
+
+test "two calls at 07:20 get the next two cabins from the top" {
+  var shift = Shift(:ordinary)
+  shift.run_to(7_20_00)
+  shift.call(:gradas)
+  shift.call(:mirador)
+  shift.expect_departure(7_20_06, :gradas)
+  shift.expect_departure(7_20_18, :mirador)
+  shift.expect_boarding(7_24_08, :gradas)
+}
+
+test "a call at 07:48 on my timetable gets the empty cabin 60 m above Qhatu" {
+  var shift = Shift(:windy)
+  last_row = Pattern([:wayra, :mirador, :wayra])
+  shift.run_to(7_04_00)
+  shift.run_to(7_30_00, Pattern([:wayra, :mirador, :wayra, :qhatu, :wayra]))
+  shift.run_to(7_40_00, Pattern([:wayra, :gradas, :wayra, :gradas, :wayra]))
+  shift.run_to(7_48_00, last_row)
+  shift.call(:qhatu)
+  expect shift.line.rope.position(shift.line.calls.on_its_way[:qhatu]) == 660
+  shift.expect_boarding(7_48_12, :qhatu, last_row)
+}
+
+test "a call on autopilot gets the next cabin that the suggestion leaves open" {
+  var shift = Shift(:ordinary)
+  for _ in 0..20 * minute { shift.tick(copy shift.suggestion) }
+  shift.call(:qhatu)
+  shift.expect_departure(7_20_06, :qhatu, copy shift.suggestion)
+}
+
+test "a call that has waited five minutes gets the first cabin that's open" {
+  var shift = Shift(:ordinary)
+  shift.run_to(7_10_00, Pattern([:qhatu]))
+  shift.call(:mirador)
+  shift.run_to(7_15_00, Pattern([:qhatu]))
+  shift.expect_departure(7_15_12, :mirador)
+  shift.expect_boarding(7_16_54, :mirador)
+}
+
+test "a call can be made in the morning's last second, but not once it's over" {
+  seconds = each(3599, 3600)
+  var shift = Shift(:ordinary)
+  shift.run(seconds)
+  shift.call(:qhatu)
+  expect shift.line.calls.has(:qhatu) == (seconds < 3600)
+}

@@ -1,0 +1,183 @@
+import test_tabs { BrowserTab, css, open_blank_tab, role, wait }
+import ../helpers {
+  choose, eight_open, my_plan, open_console, rehearsed, reported, run_until, shown_pattern,
+  shown_rows, text_of, write_my_plan,
+}
+
+with test_tabs
+
+const no_calls = "Mirador | Qhatu | Gradas"
+
+fn buttons(tab: BrowserTab) -> Text { text_of(tab, ".calls button") }
+
+fn pressable(tab: BrowserTab) -> Text { text_of(tab, ".calls button:enabled") }
+
+fn reported_waits(tab: BrowserTab) -> Text { text_of(tab, ".report tbody tr > :nth-child(4)") }
+
+test "with every cabin full, a call waits for the top, and lasts until its cabin gets there" {
+  set_time_limit(180s)
+  tab = open_console()
+  run_until(tab, "07:20")
+  tab.click("Gradas")
+  expect buttons(tab) == "Mirador | Qhatu | Gradas Waiting" and pressable(tab) == "Mirador | Qhatu"
+  expect tab.count(css(".cabin.for-gradas")) == 0
+  for time in ["07:21", "07:24"] {
+    run_until(tab, time)
+    expect buttons(tab) == "Mirador | Qhatu | Gradas On its way"
+    expect pressable(tab) == "Mirador | Qhatu" and tab.count(css(".cabin.for-gradas")) == 1
+    expect shown_pattern(tab) == eight_open
+  }
+
+  run_until(tab, "07:25")
+  expect pressable(tab) == no_calls and tab.count(css(".cabin.for-gradas")) == 0
+  run_until(tab, "08:00")
+  expect reported(tab) == ["33m 46s", "120", "1", "0"]
+  expect reported_waits(tab) == "4m 04s | 33m 18s | 31m 51s | 33m 46s"
+  tab.press("escape")
+  expect buttons(tab) == no_calls and pressable(tab) == "" and shown_pattern(tab) == eight_open
+}
+
+test "two stations can each have a call, and the line with no empty cabins gets neither" {
+  set_time_limit(180s)
+  tab = open_console()
+  run_until(tab, "07:20")
+  for station in ["Gradas", "Mirador"] { tab.click(station) }
+  run_until(tab, "07:22")
+  expect buttons(tab) == "Mirador | Qhatu | Gradas On its way"
+    and pressable(tab) == "Mirador | Qhatu"
+  run_until(tab, "08:00")
+  expect reported_waits(tab) == "4m 15s | 32m 11s | 31m 51s | 33m 46s"
+  expect reported(tab)[2..] == ["2", "0"]
+  expect text_of(tab, ".report tbody tr:has(.for-mirador) > :last-child") == "32m 57s"
+}
+
+test "a call on a timetable takes a cabin at once, counts toward my best, and isn't kept" {
+  set_time_limit(240s)
+  tab = open_console()
+  write_my_plan(tab)
+  tab.press("t")
+  run_until(tab, "07:48")
+  expect tab.count(css(".cabin.for-qhatu")) == 0
+  tab.click("Qhatu")
+  expect text_of(tab, ".cabin.for-qhatu text") == "Q·0" and tab.is_visible("Resume")
+  expect buttons(tab) == "Mirador | Qhatu On its way | Gradas"
+  expect tab.is_checked("Follow timetable") and shown_rows(tab) == my_plan
+  run_until(tab, "08:00")
+  expect reported(tab) == ["15m 30s", "29", "89", "267"]
+  expect text_of(tab, ".report .best") == "Your best: 15m 30s"
+
+  for control in ["Keep as timetable", "Replace it"] { tab.press_in(control, "enter") }
+  tab.press("escape")
+  tab.click("Rehearse")
+  expect shown_rows(tab) == my_plan and rehearsed(tab)[2] == "88"
+}
+
+test "a call leaves the autopilot on, and the line that's on autopilot all morning alone" {
+  set_time_limit(180s)
+  tab = open_console()
+  tab.click("Autopilot")
+  run_until(tab, "07:20")
+  suggested = shown_pattern(tab)
+  tab.click("Qhatu")
+  expect tab.is_checked("Autopilot") and shown_pattern(tab) == suggested
+  run_until(tab, "08:00")
+  expect reported(tab) == ["15m 50s", "16", "104", "7"]
+  expect reported_waits(tab) == "13m 25s | 15m 50s | 15m 36s | 15m 40s"
+  tab.press("escape")
+  expect text_of(tab, ".scores dd") == "15m 50s | 16m 48s | 33m 46s"
+}
+
+fn call_behind_qhatus_cabins(tab: BrowserTab) {
+  for _ in 0..7 { tab.click(role(:button, "Remove the last cabin")) }
+  for use in ["Open", "Mirador"] { tab.click("Cabin 1: {use}") }
+  run_until(tab, "07:10")
+  tab.click("Mirador")
+}
+
+test "a call waits until my pattern has an open cabin" {
+  set_time_limit(180s)
+  tab = open_console()
+  call_behind_qhatus_cabins(tab)
+  run_until(tab, "07:15")
+  expect buttons(tab) == "Mirador Waiting | Qhatu | Gradas"
+  tab.click("Open all")
+  run_until(tab, "08:00")
+  expect reported(tab) == ["52m 21s", "470", "74", "563"]
+}
+
+test "a call that's still waiting at 08:00 has reserved nothing" {
+  set_time_limit(180s)
+  tab = open_console()
+  call_behind_qhatus_cabins(tab)
+  run_until(tab, "08:00")
+  expect reported(tab)[2] == "292"
+  tab.press("escape")
+  expect buttons(tab) == "Mirador Waiting | Qhatu | Gradas" and pressable(tab) == ""
+}
+
+test "starting any morning, or reloading, forgets my calls" {
+  set_time_limit(180s)
+  tab = open_console()
+  run_until(tab, "07:20")
+  tab.click("Gradas")
+  match each("start over", "another morning", "reload") {
+    "start over" => for control in ["Start over", "Leave"] { tab.click(control) }
+    "another morning" => {
+      choose(tab, :market)
+      tab.click("Leave")
+    }
+    else => {
+      tab.reload()
+      tab.click("60×")
+    }
+  }
+
+  expect pressable(tab) == no_calls
+  run_until(tab, "08:00")
+  expect reported(tab)[2] == "0"
+}
+
+test "I can start over after a call at 07:00, before the line has run" {
+  tab = open_console()
+  fresh = tab.screen()
+  tab.click("Qhatu")
+  tab.click("Start over")
+  expect tab.screen() == fresh
+}
+
+test "I can call by keyboard while the line runs, and Tab and the shortcuts go on working" {
+  set_time_limit(120s)
+  tab = open_console()
+  tab.resize(1280, 800)
+  expect tab.bounding_box(css(".calls")).height > 0.0  // Layout moves this test to Chromium.
+  tab.press("p")
+  tab.focus("Cabin 8: Open")
+  for key in ["tab", "enter"] { tab.press(key) }
+  wait(0.25s)
+  for key in ["tab", "space"] { tab.press(key) }
+  expect pressable(tab) == "Gradas" and tab.is_visible("Pause")
+  tab.press("p")
+  expect tab.is_visible("Resume")
+}
+
+test "on a phone the buttons are big enough to tap, and a call moves nothing" {
+  set_time_limit(120s)
+  tab = open_blank_tab()
+  tab.add_touch_screen()
+  tab.resize(each(320, 390), 800)
+  tab.visit("/")
+  tab.set_frame_rate(4)
+  tab.click("60×")
+  before = button_boxes(tab)
+  expect before.all(((_, _, width, height)) => width >= 44.0 and height >= 44.0)
+  tab.tap("Gradas")
+  run_until(tab, "07:01")
+  tab.tap("Mirador")
+  expect buttons(tab) == "Mirador Waiting | Qhatu | Gradas On its way"
+  expect button_boxes(tab) == before and not tab.overflows_horizontally(css("html, .calls button"))
+}
+
+fn button_boxes(tab: BrowserTab) -> List<(F64, F64, F64, F64)> {
+  top = tab.bounding_box(css(".console")).y
+  tab.bounding_boxes(css(".calls button")).map(it => (it.x, it.y - top, it.width, it.height))
+}
