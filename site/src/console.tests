@@ -64,6 +64,7 @@ type Step =
   | open_all
   | add_cabin
   | crowd
+  | call(Midway)
   | run
   | start_over
 
@@ -118,6 +119,10 @@ test "my own pattern changes only by an edit or a suggestion, and a row only by 
         (is_on, follows) = (false, false)
       }
       :crowd => tab.click("Crowd")
+      :call(station) => if tab.is_enabled(css(".calls .for-{station.name}")) {
+        tab.click(css(".calls .for-{station.name}"))
+        expect shown_pattern(tab) == shown
+      }
       :run => {
         tab.press("p")
         wait(1s)
