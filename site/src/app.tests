@@ -79,6 +79,14 @@ test "the help explains timetables, and lists their key" {
   expect tab.has_text(css(".help .shortcuts"), "Follow the timetable, or stop")
 }
 
+test "the help explains calls" {
+  tab = open_console()
+  tab.press("?")
+  for words in ["Call a cabin", "Waiting", "On its way", "leave calls out"] {
+    expect tab.has_text(css(".help p"), words)
+  }
+}
+
 test "the page survives random use" {
   set_time_limit(120s)
   open_console().run_random_steps(80)

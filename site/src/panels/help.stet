@@ -36,6 +36,15 @@ pub view Help(on.close) {
         "starts again at 07:00."
       </p>
       <p>
+        <strong>"Call a cabin"</strong>
+        " gets one cabin to a station, and changes no pattern, timetable or switch. It reserves the "
+        "nearest open cabin coming down that has a free seat, and nobody who's going beyond that "
+        "station. If there's none, the call is “Waiting” for the next cabin that would leave the top "
+        "open, after any earlier calls. Once its cabin is “On its way”, you can call again when it "
+        "gets there. The morning still counts toward your best, but rehearsals and “Keep as "
+        "timetable” leave calls out."
+      </p>
+      <p>
         <strong>"A timetable"</strong>
         " plans a morning ahead, in the panel below the chart. Each row is a minute and a pattern, "
         "and you press its time to move it. With “Follow timetable” on, the latest row whose time "
