@@ -60,7 +60,13 @@ view Page() {
       <Conditions/>
     </div>
     <div class="panels">
-      <Chart morning={console.shift.morning} history={console.shift.history} marks={@marks}/>
+      <Chart
+        morning={console.shift.morning}
+        gusts={console.shift.gusts}
+        added_crowds={console.shift.added_crowds}
+        history={console.shift.history}
+        marks={@marks}
+      />
       <Scoreboard shift={console.shift}/>
     </div>
     <div class="panels">

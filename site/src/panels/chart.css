@@ -1,4 +1,4 @@
-svg { display: block; width: 100% }
+svg { display: block; width: 100%; overflow: visible }
 text { fill: var(--muted-foreground); font-size: 12px; text-anchor: middle }
 .minutes { text-anchor: end }
 .rule { stroke: var(--border) }
@@ -20,7 +20,7 @@ polyline { fill: none; stroke: var(--station); stroke-width: 2; stroke-linejoin:
 
 /* On a phone the chart is less than half size, so it has fewer labels, in larger type. */
 @media (width < 36rem) {
-  svg { padding-inline: 1rem 0.25rem; overflow: visible }
+  svg { padding-inline: 1rem 0.25rem }
   text { font-size: 22px }
   .time { translate: 0 14px }
   polyline { stroke-width: 3.5 }

@@ -6,7 +6,7 @@ import ./choice { Choice }
 import ./clock { minute, rush_end, rush_start }
 import ./demand { Demand }
 import ./line { Line, is_entered_by }
-import ./mornings { Morning }
+import ./mornings { Crowd, Morning, WindSpell }
 import ./pattern { Pattern, all_open }
 import ./rope { Wind }
 import ./score { Sample, sample }
@@ -37,8 +37,10 @@ pub type Shift {
   pub readonly minute_patterns: List<Pattern> = [],
   pub readonly has_added_trouble: Bool = false,
   pub readonly has_used_autopilot: Bool = false,
+  // The wind and crowds that were added, in order. Gusts that run together are one spell.
+  pub readonly gusts: List<WindSpell> = [],
+  pub readonly added_crowds: List<Crowd> = [],
   demand: Demand,
-  gust_until: Int = 0,
 }
   claim @unreserved.entered == @line.entered and @advised.entered == @line.entered
   claim every cabin in @unreserved.cabins { cabin.reserved_for is none }
@@ -70,7 +72,7 @@ pub fn Shift.has_begun(self) -> Bool { @now > rush_start }
 pub fn Shift.is_over(self) -> Bool { @now >= rush_end }
 
 pub fn Shift.wind(self) -> Wind {
-  if @now < @gust_until { :gale } else { @morning.wind_at(@now) }
+  if @gusts.last() is some(gust) and @now < gust.until { gust.wind } else { @morning.wind_at(@now) }
 }
 
 // Lets one second pass, with the controller's line run as they've chosen.
@@ -147,13 +149,25 @@ pub fn Shift.cause(edit self, trouble: Trouble) {
 
   if @is_over() { return }
   match trouble {
-    :gust => @gust_until = @now + gust_length
-    :crowd => for rider in @demand.added_crowd(extra_crowd, @now) { @enter(rider) }
+    :gust => @add_gust()
+    :crowd => {
+      for rider in @demand.added_crowd(extra_crowd, @now) { @enter(rider) }
+      @added_crowds.push(Crowd { time: @now, riders: extra_crowd })
+    }
     :wheelchair(from) => @enter(Rider { from, to: :centro, joined: @now, uses_wheelchair: true })
   }
 
   @has_added_trouble = true
   @renew_suggestion()
+}
+
+fn Shift.add_gust(edit self) {
+  until = @now + gust_length
+  if edit @gusts.last() is some(latest) and @now <= latest.until {
+    latest.until = until
+  } else {
+    @gusts.push(WindSpell { from: @now, until, wind: :gale })
+  }
 }
 
 fn Shift.renew_suggestion(edit self) {

@@ -106,6 +106,23 @@ test "a gust slows all three ropes for just two minutes" {
   }
 }
 
+test "the gusts and crowds that are noted are just those that were added" (troubles: Troubles) {
+  var shift = Shift(:market), gusts = List<Int>(), crowds = List<Crowd>()
+  for (trouble, seconds) in troubles {
+    shift.cause(trouble)
+    if trouble == :gust { gusts.push(shift.now) }
+    if trouble == :crowd { crowds.push(Crowd { time: shift.now, riders: 80 }) }
+    expect (shift.wind() == :gale) == gusts.any(from => shift.now < from + 120)
+    shift.run(seconds)
+  }
+
+  expect shift.added_crowds == crowds
+  for time in rush_start..shift.now + 121 {
+    spells = shift.gusts.count(spell => spell.from <= time < spell.until)
+    expect spells == if gusts.any(from => from <= time < from + 120) { 1 } else { 0 }
+  }
+}
+
 test "each kind of trouble marks the morning as changed" (trouble: Trouble) {
   var shift = Shift(:ordinary)
   shift.cause(trouble)
