@@ -27,6 +27,10 @@ claim never uses Line.enter except [Shift.enter]
 // Nor can one line be run on without the other two.
 claim never uses Line.run except [Shift.tick]
 
+// Only the controller makes calls, so there are none in a rehearsal or on the other two lines.
+claim never uses Line.call except [Shift.call]
+claim never uses Shift.call except [console.call]
+
 // No second escapes the record of who ran it, and no best is kept without consulting that record.
 claim never uses Shift.tick except [Shift.new, Shift.tick_as]
 claim never uses keep_best except [bests.save]

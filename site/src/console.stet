@@ -62,7 +62,13 @@ pub fn begin(morning: Morning) {
 
 pub fn cause(trouble: Trouble) { @shift.cause(trouble) }
 
-pub fn call(station: Midway) { @shift.call(station) }
+pub fn call(station: Midway) {
+  // A call changes no pattern, timetable or switch.
+  claim identical(@choice, old @choice)
+  claim never uses timetables.set
+
+  @shift.call(station)
+}
 
 // An edit starts from the pattern that's shown, even if that's the autopilot's or a row's.
 pub fn edit_pattern(change: Change) {

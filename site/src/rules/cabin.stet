@@ -51,7 +51,7 @@ pub fn Cabin.can_be_called_to(self, station: Station) -> Bool {
 }
 
 pub fn Cabin.reserve(edit self, station: Station) {
-  require @can_be_called_to(station)
+  proved require @can_be_called_to(station)
 
   @reserved_for = station
 }

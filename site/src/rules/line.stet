@@ -27,6 +27,8 @@ pub type Line {
   claim @entered == waiting_on(@platforms) + riding_in(@cabins) + @finished
   // Nobody is carried past their stop, and no reservation outlasts its station.
   claim every number in 0..cabin_count { is_on_its_way(@cabins[number], @rope.place(number)) }
+  // A call that's on its way has a cabin that's reserved for its station.
+  claim every station, number in @calls.on_its_way { @cabins[number].reserved_for == station }
   // The rope is never paused without a reason to show, or for longer than one boarding takes.
   claim @paused_at.is_empty() == (@rope.seconds_paused == 0) and @rope.seconds_paused <= 30
   claim every at in 1..@paused_at.size { @paused_at[at - 1].meters < @paused_at[at].meters }
@@ -47,15 +49,30 @@ spec fn keeps_reservation(before: Cabin, after: Cabin, position: Int) -> Bool {
   position == station.meters or after.reserved_for == station
 }
 
-// A cabin gets a reservation only at the top, and is open again from the station that it was for.
-spec fn next_reservation(cabin: Cabin, at: Station, from_pattern: Station?) -> Station? {
-  if at == :wayra {
-    from_pattern
-  } else if cabin.reserved_for == at {
-    none
-  } else {
-    cabin.reserved_for
-  }
+// A cabin that the pattern would leave open goes to the call that has waited longest, if any.
+pub spec fn leaves_for(pattern: Pattern, moved: Rope, waiting: [Station]) -> Station? {
+  from_pattern = pattern.reservation(moved.meters_run / 60)
+  if from_pattern is none { waiting.first() } else { from_pattern }
+}
+
+// Only the top station gives a reservation, and a cabin is open again from the one that it was for.
+spec fn next_reservation(cabin: Cabin, at: Station, from_top: Station?) -> Station? {
+  if at == :wayra { from_top } else if cabin.reserved_for == at { none } else { cabin.reserved_for }
+}
+
+// The `answered` call has the cabin at the top, and those whose cabins have got there are over.
+spec fn has_served_calls(before: Calls, after: Calls, moved: Rope, answered: Station?) -> Bool {
+  after.waiting == before.waiting[if answered is none { 0 } else { 1 }..]
+    and every station: Station {
+      sent = after.on_its_way.get(station)
+      if before.on_its_way.get(station) is some(number) {
+        if moved.place(number) == station.meters { sent is none } else { sent == number }
+      } else if answered == station {
+        sent is some(number) and moved.place(number) == 0
+      } else {
+        sent is none
+      }
+    }
 }
 
 // At a station, those whose stop it is get out, and then the first in line take the free seats.
@@ -147,8 +164,56 @@ pub fn Line.enter(edit self, rider: Rider) {
   @entered += 1
 }
 
+// The cabin is open, is coming down to the station, has a free seat, and will be empty there.
+spec fn Line.will_do(self, number: Int, station: Station) -> Bool {
+  cabin = @cabins[number]
+  cabin.reserved_for is none
+    and @rope.place(number) < station.meters
+    and cabin.riders.size < 10
+    and every rider in cabin.riders { rider.to.meters <= station.meters }
+}
+
+// `found` is the nearest cabin that will do, or none if there isn't one.
+spec fn Line.is_nearest(self, found: CabinNumber?, station: Station) -> Bool {
+  number = found else return every other in 0..cabin_count { not @will_do(other, station) }
+  @will_do(number, station) and every other in 0..cabin_count {
+    if @will_do(other, station) { @rope.place(other) <= @rope.place(number) }
+  }
+}
+
 // Reserves the nearest cabin that will do. If there's none, the call waits for one at the top.
 pub fn Line.call(edit self, station: Midway) {
+  // Whatever else it does, it changes one cabin at most, and never one that's reserved.
+  claim every number in 0..cabin_count {
+    identical(@cabins[number], old @cabins[number])
+      or (old @cabins[number].reserved_for is none
+        and @cabins[number].riders == old @cabins[number].riders
+        and @calls.on_its_way.get(station) == number)
+  }
+
+  claim identical(self, Line {
+    ..old self,
+    cabins: @cabins,
+    calls: @calls,
+    reserved_cabins: @reserved_cabins,
+  })
+
+  claim every other: Station {
+    other == station or @calls.on_its_way.get(other) == (old @calls.on_its_way).get(other)
+  }
+
+  claim if old @calls.has(station) {
+    identical(self, old self)
+  } else if @calls.on_its_way.get(station) is some(number) {
+    (old self).is_nearest(number, station)
+      and @calls.waiting == old @calls.waiting
+      and @reserved_cabins == old @reserved_cabins + 1
+  } else {
+    (old self).is_nearest(none, station)
+      and @calls.waiting == old @calls.waiting + [station]
+      and @reserved_cabins == old @reserved_cabins
+  }
+
   if @calls.has(station) { return }
   nearest = @nearest_to_call(station)
   @calls.add(station, nearest)
@@ -158,8 +223,20 @@ pub fn Line.call(edit self, station: Midway) {
 }
 
 fn Line.nearest_to_call(self, station: Station) -> CabinNumber? {
+  claim @is_nearest(result, station)
+
   var nearest: CabinNumber? = none, lowest = -1
   for number, cabin in @cabins {
+    invariant if nearest is some(found) {
+      @will_do(found, station) and lowest == @rope.place(found)
+    } else {
+      lowest == -1
+    }
+
+    invariant every done in 0..number {
+      if @will_do(done, station) { @rope.place(done) <= lowest }
+    }
+
     position = @rope.position(number)
     if lowest < position < station.meters and cabin.can_be_called_to(station) {
       (nearest, lowest) = (number, position)
@@ -197,12 +274,21 @@ pub fn Line.run(edit self, now: Int, wind: Wind, pattern: Pattern) {
     }
   }
 
-  // Cabins leave the top in the pattern's order.
+  // Cabins leave the top in the pattern's order, and waiting calls take its open ones.
   claim every number in 0..cabin_count {
     if arrives and station_at(@rope.place(number)) is some(at) {
-      from_pattern = pattern.reservation(@rope.meters_run / 60)
-      @cabins[number].reserved_for == next_reservation(old @cabins[number], at, from_pattern)
+      from_top = leaves_for(pattern, @rope, old @calls.waiting)
+      @cabins[number].reserved_for == next_reservation(old @cabins[number], at, from_top)
     }
+  }
+
+  // A call stops waiting just when it gets such a cabin, and ends just when its cabin gets there.
+  spec is_open = pattern.reservation((old @rope.meters_run + distance) / 60) is none
+  spec answered = if is_open { (old @calls.waiting).first() } else { none }
+  claim if arrives {
+    has_served_calls(old @calls, @calls, @rope, answered)
+  } else {
+    identical(@calls, old @calls)
   }
 
   // Those who finish are just those whose cabin is now at their own stop.
@@ -236,8 +322,10 @@ pub fn Line.run(edit self, now: Int, wind: Wind, pattern: Pattern) {
   if @rope.run(wind) {
     spec moved = @rope
     @calls.end_arrived(@rope)
-    var reservation = pattern.reservation(@rope.departures())
-    if reservation is none { reservation = @calls.answer_next(@rope.last_departed()) }
+    reservation = @calls.offer(@rope.last_departed(), pattern.reservation(@rope.departures()))
+    prove reservation == leaves_for(pattern, moved, old @calls.waiting)
+    prove arrives
+    prove has_served_calls(old @calls, @calls, moved, answered)
     for number in 0..cabin_count {
       invariant @cabins.size == cabin_count and @platforms.size == Station.all.size
       invariant are_at_their_stations(@platforms)
@@ -278,6 +366,7 @@ pub fn Line.run(edit self, now: Int, wind: Wind, pattern: Pattern) {
       invariant @unused_seats
         == old @unused_seats + all_seats_unused(old @cabins, @cabins, moved, number)
 
+      proof stays_on_its_way(@cabins[number], old @rope, moved, number)
       station = station_at(@rope.position(number)) else continue
       visit = serve(station, edit @platforms[Int(station)], edit @cabins[number], reservation, now)
       @finished += visit.finished
@@ -288,9 +377,35 @@ pub fn Line.run(edit self, now: Int, wind: Wind, pattern: Pattern) {
         @paused_at = Station.all.filter(it => it == station or @paused_at.has(it))
       }
     }
+  } else {
+    // No cabin has got to a station, so each is still on its way.
+    prove every number in 0..cabin_count {
+      is_on_its_way(@cabins[number], @rope.place(number))
+    } by {
+      stays_on_its_way(@cabins[number], old @rope, @rope, number)
+    }
   }
 
   if not @rope.is_paused() { @paused_at.clear() }
+}
+
+// The rope never runs a cabin through a station, so one that hasn't come into one is on its way.
+proof fn stays_on_its_way(cabin: Cabin, before: Rope, after: Rope, number: CabinNumber) {
+  require is_on_its_way(cabin, before.place(number))
+  require before.meters_run <= after.meters_run <= before.meters_run - before.meters_run % 60 + 60
+
+  claim is_on_its_way(cabin, after.place(number))
+    or (after.meters_run != before.meters_run
+      and after.meters_run % 60 == 0
+      and station_at(after.place(number)) is not none)
+
+  spec (from, to) = (before.place(number), after.place(number))
+  prove from % 60 == before.meters_run % 60 and to % 60 == after.meters_run % 60
+  prove to == 0 or to == from + after.meters_run - before.meters_run
+  prove to == 0 or from <= to <= from - from % 60 + 60
+  prove every station: Station {
+    if from < station.meters { to <= station.meters }
+  }
 }
 
 data Visit { finished: Int, took_wheelchair: Bool, left_reserved: Bool, unused_seats: Int }

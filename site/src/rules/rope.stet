@@ -50,7 +50,11 @@ pub fn Rope.is_at_stations(self) -> Bool { @meters_run % spacing == 0 }
 pub fn Rope.departures(self) -> Int { @meters_run / spacing }
 
 // The cabin that came round to the top station last.
-pub fn Rope.last_departed(self) -> CabinNumber { (-@departures()).floor_mod(cabin_count) }
+pub fn Rope.last_departed(self) -> CabinNumber {
+  claim @place(result) == @meters_run % 60
+
+  (-@departures()).floor_mod(cabin_count)
+}
 
 // How far the rope will run in the next second. It never runs a cabin through a station.
 pub fn Rope.next_move(self, wind: Wind) -> Int {

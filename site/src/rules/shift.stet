@@ -5,7 +5,7 @@ import ./cabin { Rider }
 import ./choice { Choice }
 import ./clock { minute, rush_end, rush_start }
 import ./demand { Demand }
-import ./line { Line, is_entered_by }
+import ./line { Line, is_entered_by, leaves_for }
 import ./mornings { Crowd, Morning, WindSpell }
 import ./pattern { Pattern, all_open }
 import ./rope { Wind }
@@ -44,17 +44,19 @@ pub type Shift {
 }
   claim @unreserved.entered == @line.entered and @advised.entered == @line.entered
   claim every cabin in @unreserved.cabins { cabin.reserved_for is none }
+  claim @unreserved.calls.is_empty() and @advised.calls.is_empty()
   claim @minute_patterns.size == max(@now - 7 * 3600 + 59, 0) / 60
 
 spec fn has_run_in(before: Line, after: Line, wind: Wind) -> Bool {
   after.rope.meters_run == before.rope.meters_run + before.rope.next_move(wind)
 }
 
-// A cabin that has just come round to the top has the reservation that this pattern gives it.
+// A cabin that has just come round to the top has the reservation that this pattern gives it, or
+// else that of the first waiting call.
 spec fn has_followed(before: Line, after: Line, pattern: Pattern) -> Bool {
   every number, cabin in after.cabins {
     if after.rope.meters_run != before.rope.meters_run and after.rope.place(number) == 0 {
-      cabin.reserved_for == pattern.reservation(after.rope.meters_run / 60)
+      cabin.reserved_for == leaves_for(pattern, after.rope, before.calls.waiting)
     } else {
       true
     }
@@ -139,6 +141,9 @@ pub fn Shift.tick(edit self, pattern: Pattern) {
 
 // Only the controller's line gets the call. It isn't trouble, and doesn't renew the suggestion.
 pub fn Shift.call(edit self, station: Midway) {
+  claim identical(self, Shift { ..old self, line: @line })
+  claim if @now < 8 * 3600 { @line.calls.has(station) } else { identical(@line, old @line) }
+
   if not @is_over() { @line.call(station) }
 }
 
