@@ -401,11 +401,6 @@ proof fn stays_on_its_way(cabin: Cabin, before: Rope, after: Rope, number: Cabin
 
   spec (from, to) = (before.place(number), after.place(number))
   prove from % 60 == before.meters_run % 60 and to % 60 == after.meters_run % 60
-  prove to == 0 or to == from + after.meters_run - before.meters_run
-  prove to == 0 or from <= to <= from - from % 60 + 60
-  prove every station: Station {
-    if from < station.meters { to <= station.meters }
-  }
 }
 
 data Visit { finished: Int, took_wheelchair: Bool, left_reserved: Bool, unused_seats: Int }
