@@ -10,7 +10,7 @@ import ./mornings { Crowd, Morning, WindSpell }
 import ./pattern { Pattern, all_open }
 import ./rope { Wind }
 import ./score { Sample, sample }
-import ./stations { Midway, Origin }
+import ./stations { Midway, Origin, Station }
 import ./timetable { Timetable }
 
 // The line opens early enough for its first cabins to reach the bottom before the shift begins.
@@ -143,6 +143,9 @@ pub fn Shift.tick(edit self, pattern: Pattern) {
 pub fn Shift.call(edit self, station: Midway) {
   claim identical(self, Shift { ..old self, line: @line })
   claim if @now < 8 * 3600 { @line.calls.has(station) } else { identical(@line, old @line) }
+  claim every other: Station {
+    other == station or @line.calls.has(other) == (old @line.calls).has(other)
+  }
 
   if not @is_over() { @line.call(station) }
 }

@@ -1,5 +1,5 @@
 import ./score { worst_wait }
-import ./stations { Station, origins }
+import ./stations { origins }
 
 fn Shift.run(edit self, seconds: Int, plan: Pattern = all_open) {
   for _ in 0..seconds { @tick(plan) }
