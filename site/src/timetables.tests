@@ -1,4 +1,4 @@
-import test_tabs { BrowserTab, css }
+import test_tabs { BrowserTab, css, role, wait }
 import ./helpers {
   add_row, choose, eight_open, move_row, my_five, my_plan, open_console, rehearsed, reported,
   row_text, run_until, saved_timetable, set_row, shown_pattern, shown_rows, text_of, two_for_gradas,
@@ -172,4 +172,57 @@ test "a saved timetable that can't be read or isn't valid starts afresh, and cos
   tab.click(css(".morning"))
   expect shown_rows(tab) == [row_text("07:00", my_five)]
     and text_of(tab, ".best") == "Your best: 15m 00s"
+}
+
+fn is_asking(tab: BrowserTab) -> Bool { tab.count(css("dialog.confirm")) == 1 }
+
+fn agree(tab: BrowserTab) { tab.click(css("dialog.confirm button", text: "Replace it")) }
+
+fn decline(tab: BrowserTab) { tab.click(css("dialog.confirm button", text: "Cancel")) }
+
+fn row_times(tab: BrowserTab) -> Text { text_of(tab, ".rows time") }
+
+test "an older tab asks once before it replaces the rows that another has saved" {
+  set_time_limit(120s)
+  (newer, older) = (open_console(), open_console())
+  for time in ["07:10", "07:20", "07:30"] { add_row(newer, time) }
+  older.click("Cabin 1 at 07:00: Open")
+  expect row_times(open_console()) == "07:00 | 07:10 | 07:20 | 07:30"
+  expect older.has_text(css("dialog.confirm"), "A reload gets the other tab's rows")
+  decline(older)
+  newer.reload()
+  expect shown_rows(older) == [row_text("07:00", eight_open)] and shown_rows(newer).size == 4
+
+  older.click("Cabin 1 at 07:00: Open")
+  agree(older)
+  expect shown_rows(older) == [row_text("07:00 Mirador", eight_open[..7])]
+  older.click("Cabin 2 at 07:00: Open")
+  expect not is_asking(older)
+  newer.reload()
+  expect shown_rows(newer) == [row_text("07:00 Mirador Mirador", eight_open[..6])]
+}
+
+test "the question pauses the line, and isn't asked of a refused edit or another morning" {
+  set_time_limit(120s)
+  (newer, older) = (open_console(), open_console())
+  add_row(newer, "07:10")
+  older.click("Start the rush")
+  add_row(older, "08:30")
+  expect older.count(role(:alert)) == 1 and not is_asking(older)
+  expect text_of(older, ".run") == "Pause"
+  older.type(css(".time-form input"), "07:20")
+  older.press("enter")
+  wait(5s)
+  expect is_asking(older) and text_of(older, ".clock") == "07:00"
+  decline(older)
+  expect older.value(css(".time-form input")) == "07:20" and text_of(older, ".run") != "Pause"
+
+  choose(older, :market)
+  add_row(older, "07:15")
+  add_row(newer, "07:40")
+  expect not is_asking(older) and not is_asking(newer)
+  newer.reload()
+  expect row_times(newer) == "07:00 | 07:15"
+  choose(newer, :ordinary)
+  expect row_times(newer) == "07:00 | 07:10 | 07:40"
 }
