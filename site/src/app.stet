@@ -19,6 +19,7 @@ import ./panels/waits { Waits }
 import ./rules/best_waits { keep_best }
 import ./rules/line { Line }
 import ./rules/shift { Shift }
+import ./setup
 import ./timetables
 
 // Whatever the page does, a rider who enters one of a shift's three lines enters them all.
@@ -38,6 +39,13 @@ claim never uses keep_best except [bests.save]
 // A timetable changes only by an edit to its rows, or by keeping a morning once that's confirmed.
 claim never uses timetables.set except [timetables.edit_rows, timetables.keep]
 claim before timetables.keep(_) { dialog.confirm returned true }
+
+// Rows that another tab has saved are replaced only after a yes, and there's no other way to save.
+claim before timetables.set(morning, _) {
+  dialog.confirm returned true or timetables.is_changed_elsewhere(morning) returned false
+}
+
+claim never uses Storage.set except [timetables.set, setup.save, bests.save]
 
 var shows_help = false
 

@@ -10,16 +10,38 @@ live saved_windy = storage.slot("timetable-windy", Timetable())
 live saved_market = storage.slot("timetable-market", Timetable())
 live saved_worst = storage.slot("timetable-worst", Timetable())
 
-// These are read once, as the page loads, and don't follow what other tabs save.
-var timetables = Morning.all.map(morning => last_saved(morning))
+// What was saved when this tab loaded each timetable or last saved it.
+var last_seen = Morning.all.map(morning => last_saved(morning))
 
-fn last_saved(morning: Morning) -> Timetable {
+// These don't follow what other tabs save.
+var timetables = @last_seen.map(saved => saved else Timetable())
+
+// This is none if nothing valid is saved.
+fn last_saved(morning: Morning) -> Timetable? {
   match morning {
-    :ordinary => @saved_ordinary.value
-    :windy => @saved_windy.value
-    :market => @saved_market.value
-    :worst => @saved_worst.value
+    :ordinary => @saved_ordinary.found
+    :windy => @saved_windy.found
+    :market => @saved_market.found
+    :worst => @saved_worst.found
   }
+}
+
+// A tab that was asleep hasn't heard what the others saved.
+fn read_again(morning: Morning) {
+  match morning {
+    :ordinary => @saved_ordinary.read_again()
+    :windy => @saved_windy.read_again()
+    :market => @saved_market.read_again()
+    :worst => @saved_worst.read_again()
+  }
+}
+
+pub fn is_changed_elsewhere(morning: Morning) -> Bool {
+  read_again(morning)
+  saved = last_saved(morning) else return false
+
+  // If this tab's last save failed, the saved rows differ from its own though nobody changed them.
+  saved != of(morning) and saved != @last_seen[Int(morning)]
 }
 
 pub fn of(morning: Morning) -> Timetable { @timetables[Int(morning)] }
@@ -44,4 +66,6 @@ fn set(morning: Morning, timetable: Timetable) {
     :market => @saved_market.set(timetable)
     :worst => @saved_worst.set(timetable)
   }
+
+  @last_seen[Int(morning)] = last_saved(morning)
 }

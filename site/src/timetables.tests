@@ -1,3 +1,4 @@
+import json
 import test_tabs { BrowserTab, css, role, wait }
 import ./helpers {
   add_row, choose, eight_open, move_row, my_five, my_plan, open_console, rehearsed, reported,
@@ -225,4 +226,96 @@ test "the question pauses the line, and isn't asked of a refused edit or another
   expect row_times(newer) == "07:00 | 07:15"
   choose(newer, :ordinary)
   expect row_times(newer) == "07:00 | 07:10 | 07:40"
+}
+
+// There are few minutes and mornings, so that the tabs often meet.
+type Minute = Int where 1 <= it <= 3
+type Step = add(Minute) | move_last(Minute) | remove_last | shorten_first | switch | reload | damage
+data Turn { is_second_tab: Bool, step: Step, says_yes: Bool }
+type Turns = List<Turn> where it.size <= 10
+
+// A plain timetable of open cabins: each row's minute after 07:00, and how many cabins it has.
+type Plain = List<(Int, Int)>
+
+const fresh: Plain = [(0, 8)]
+
+fn after_step(rows: Plain, step: Step) -> Plain {
+  (kept, last) = (rows[..rows.size - 1], rows[rows.size - 1])
+  match step {
+    :add(at) if rows.all(row => row.0 != at) =>
+      (rows + [(at, rows[rows.count(row => row.0 < at) - 1].1)]).sorted()
+    :move_last(at) if rows.size > 1 and rows.all(row => row.0 != at) =>
+      (kept + [(at, last.1)]).sorted()
+    :remove_last if rows.size > 1 => kept
+    :shorten_first if rows[0].1 > 1 => [(0, rows[0].1 - 1)] + rows[1..]
+    else => rows
+  }
+}
+
+fn try_edit(tab: BrowserTab, rows: Plain, step: Step) {
+  last = "07:0{rows[rows.size - 1].0}"
+  match step {
+    :add(at) => add_row(tab, "07:0{at}")
+    :move_last(at) if rows.size > 1 => move_row(tab, last, "07:0{at}")
+    :remove_last if rows.size > 1 => tab.click(role(:button, "Remove the {last} row"))
+    :shorten_first if rows[0].1 > 1 => tab.click(role(:button, "Remove the last cabin at 07:00"))
+    else => {}
+  }
+}
+
+fn saved_rows(tab: BrowserTab, morning: Morning) -> Plain? {
+  saved = try json.try_decode<Timetable>(try tab.stored(:local, "timetable-{morning.name}"))
+  saved.rows.map(row => ((row.from - 25200) / 60, row.pattern.cabins.size))
+}
+
+test "a tab asks just when it would replace saved rows that it doesn't show, and only a yes does" (
+  turns: Turns,
+) {
+  set_time_limit(240s)
+  tabs = [open_console(), open_console()]
+  var mornings = [Morning.ordinary, Morning.ordinary]
+  var held = List.filled(2, List.filled(4, fresh))
+  var saved: List<Plain?> = List.filled(4, none)
+  for turn in turns {
+    who = if turn.is_second_tab { 1 } else { 0 }
+    (tab, morning) = (tabs[who], mornings[who])
+    rows = copy held[who][Int(morning)]
+    match turn.step {
+      :switch => {
+        mornings[who] = if morning == :ordinary { :market } else { :ordinary }
+        choose(tab, mornings[who])
+      }
+      :reload => {
+        tab.reload()
+        if text_of(tab, ".morning") != morning.label { choose(tab, morning) }
+        held[who] = saved.map(it => it else fresh)
+      }
+      :damage => {
+        tab.store(:local, "timetable-{morning.name}", saved_timetable([60], ["qhatu"]))
+        saved[Int(morning)] = none
+      }
+      else => {
+        edited = after_step(rows, turn.step)
+        would_lose_rows = edited != rows and saved[Int(morning)] is some(theirs) and theirs != rows
+        try_edit(tab, rows, turn.step)
+        expect is_asking(tab) == would_lose_rows
+        expect saved_rows(tab, morning) == saved[Int(morning)] or not would_lose_rows
+        if would_lose_rows {
+          if turn.says_yes { agree(tab) } else { decline(tab) }
+        }
+
+        if tab.is_visible(css(".time-form")) { tab.click("Cancel") }
+        if edited != rows and (turn.says_yes or not would_lose_rows) {
+          held[who][Int(morning)] = edited
+          saved[Int(morning)] = edited
+        }
+      }
+    }
+
+    expect Morning.all.map(it => saved_rows(tab, it)) == saved
+    for at, open in tabs {
+      expected = held[at][Int(mornings[at])]
+      expect shown_rows(open) == expected.map(row => row_text("07:0{row.0}", eight_open[..row.1]))
+    }
+  }
 }
