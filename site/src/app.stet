@@ -37,7 +37,7 @@ claim never uses Shift.tick except [Shift.new, Shift.tick_as]
 claim never uses keep_best except [bests.save]
 
 // A timetable changes only by an edit to its rows, or by keeping a morning once that's confirmed.
-claim never uses timetables.set except [timetables.edit_rows, timetables.keep]
+claim never uses timetables.set except [console.edit_rows, timetables.keep]
 claim before timetables.keep(_) { dialog.confirm returned true }
 
 // Rows that another tab has saved are replaced only after a yes, and there's no other way to save.

@@ -114,8 +114,10 @@ test "a reload gets a timetable as it was last changed, and what changes nothing
   // The first tab hadn't shown this morning yet, and still doesn't get the second's row.
   choose(first, :market)
   add_row(first, "07:10")
+  agree(first)
   expect text_of(first, ".rows time") == "07:00 | 07:10"
   add_row(second, "07:30")
+  agree(second)
   move_row(first, "07:10", "07:10")
   add_row(first, "07:10")
   first.reload()
@@ -226,6 +228,84 @@ test "the question pauses the line, and isn't asked of a refused edit or another
   expect row_times(newer) == "07:00 | 07:15"
   choose(newer, :ordinary)
   expect row_times(newer) == "07:00 | 07:10 | 07:40"
+}
+
+test "a tab that missed another's save asks too, and again after each new one" {
+  tab = open_console()
+  for starts in [[0, 600], [0, 1200]] {
+    theirs = saved_timetable(starts, ["qhatu"])
+    tab.store(:local, "timetable-ordinary", theirs, is_heard: false)
+    tab.click("Add a cabin at 07:00")
+    expect tab.stored(:local, "timetable-ordinary") == theirs
+    agree(tab)
+  }
+
+  tab.reload()
+  expect shown_rows(tab) == [row_text("07:00 Open Open", eight_open)]
+}
+
+test "a save that failed isn't taken for another tab's, and a yes outlasts it" {
+  set_time_limit(120s)
+  tab = open_console()
+  add_row(tab, "07:10")
+  tab.set_storage_full(true)
+  for time in ["07:20", "07:30"] { add_row(tab, time) }
+  expect row_times(tab) == "07:00 | 07:10 | 07:20 | 07:30"
+
+  tab.set_storage_full(false)
+  add_row(open_console(), "07:15")
+  wait(1m)
+  expect row_times(open_console()) == "07:00 | 07:10 | 07:15"
+  tab.set_storage_full(true)
+  add_row(tab, "07:40")
+  agree(tab)
+  tab.set_storage_full(false)
+  add_row(tab, "07:50")
+  tab.reload()
+  expect row_times(tab) == "07:00 | 07:10 | 07:20 | 07:30 | 07:40 | 07:50"
+}
+
+test "an edit is saved over a damaged timetable, even if it gives the rows that were there before" {
+  tab = open_console()
+  add_row(open_console(), "07:10")
+  tab.store(:local, "timetable-ordinary", "nonsense")
+  add_row(tab, "07:10")
+  tab.reload()
+  expect row_times(tab) == "07:00 | 07:10"
+}
+
+test "keeping a morning over another tab's rows asks only its own question" {
+  set_time_limit(120s)
+  tab = open_console()
+  add_row(open_console(), "07:10")
+  run_until(tab, "08:00")
+  tab.click("Keep as timetable")
+  agree(tab)
+  expect tab.is_visible("Kept.") and not is_asking(tab)
+  tab.press("escape")
+  add_row(tab, "07:20")
+  tab.reload()
+  expect row_times(tab) == "07:00 | 07:20"
+}
+
+test "the question works by keyboard, starts on Cancel, and leaves the focus with the rows" {
+  set_time_limit(120s)
+  tab = open_console()
+  for time in ["07:10", "07:20"] { add_row(tab, time) }
+  add_row(open_console(), "07:30")
+  for key in ["enter", "escape"] {
+    tab.press_in("Remove the 07:10 row", "enter")
+    tab.press(key)
+    expect tab.is_focused("Remove the 07:10 row")
+  }
+
+  for key in ["enter", "tab", "enter"] { tab.press(key) }
+  expect tab.is_focused("Move the 07:20 row") and row_times(tab) == "07:00 | 07:20"
+
+  add_row(open_console(), "07:30")
+  move_row(tab, "07:20", "07:40")
+  for key in ["tab", "enter"] { tab.press(key) }
+  expect tab.is_focused("Move the 07:40 row") and tab.count(css(".time-form")) == 0
 }
 
 // There are few minutes and mornings, so that the tabs often meet.

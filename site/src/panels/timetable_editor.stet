@@ -46,6 +46,7 @@ view Rows() {
       <li aria-current={row.from == console.start_of_row_in_force}>
         <RowEditor at={at} row={row} on.retime={@asking = :new_time(row.from)}/>
         if @asking == :new_time(row.from) {
+          // allow(old-index): the edit is worked out before any question is asked.
           <TimeForm
             label="Move the {time_text(row.from)} row to"
             moving={at}
@@ -76,8 +77,7 @@ view RowEditor(at: Int, row: Row, on.retime) {
   time = time_text(row.from)
 
   fn remove() {
-    console.remove_row(at)
-    focus_on(console.timetable.rows.get(at)?.from)
+    if await console.remove_row(at) { focus_on(console.timetable.rows.get(at)?.from) }
   }
 
   <div class="start">
@@ -96,7 +96,7 @@ view RowEditor(at: Int, row: Row, on.retime) {
         class="small icon ghost"
         aria-label="Remove the {time} row"
         data-tip="Remove this row"
-        on.click={remove()}
+        on.click={await remove()}
       >
         <Icon name={icons.trash}/>
       </button>
@@ -116,8 +116,13 @@ view TimeForm(label: Str, moving: Int? = none, on.done: Int, on.cancel) {
 
   fn send() {
     time = read_time(@typed) else fail Refusal.unusable
-    if moving is some(at) { console.retime_row(at, time) } else { console.add_row(time) }
-    on.done(time)
+    is_done = if moving is some(at) {
+      await console.retime_row(at, time)
+    } else {
+      await console.add_row(time)
+    }
+
+    if is_done { on.done(time) }
   }
 
   fn refuse(why: Refusal) {
@@ -125,7 +130,11 @@ view TimeForm(label: Str, moving: Int? = none, on.done: Int, on.cancel) {
     Window.scroll_into_view("refusal")
   }
 
-  <form class="time-form" on.submit={send() catch e { refuse(e) }} on.keydown.escape={on.cancel()}>
+  <form
+    class="time-form"
+    on.submit={await send() catch e { refuse(e) }}
+    on.keydown.escape={on.cancel()}
+  >
     <label>
       {label}
       <input
