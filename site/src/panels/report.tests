@@ -1,4 +1,4 @@
-import test_tabs { css, role, wait }
+import test_tabs { BrowserTab, becomes_true, css, role, wait }
 import ../helpers {
   choose, eight_open, my_five, open_console, rehearsed, reported, row_text, run_until, set_my_five,
   shown_rows, text_of,
@@ -122,4 +122,28 @@ test "a morning with added trouble can be kept too" {
   tab.click("Gust")
   run_until(tab, "08:00")
   expect tab.is_enabled("Keep as timetable")
+}
+
+// This returns on the frame that opens the report.
+fn run_to_report(tab: BrowserTab, pace: Str = "60×") {
+  run_until(tab, "07:59")
+  for control in [pace, "Resume"] { tab.click(control) }
+  expect becomes_true(15s, () => tab.is_visible(role(:dialog)))
+}
+
+test "a report that opens by itself ignores clicks for a second, but not one that I open" {
+  set_time_limit(120s)
+  tab = open_console()
+  run_to_report(tab)
+  wait(150ms)
+  tab.click("Next: August winds")
+  expect text_of(tab, ".clock") == "08:00"
+  wait(650ms)
+  tab.click("Try again")
+  expect reported(tab)[0] == "33m 46s" and text_of(tab, ".clock") == "08:00"
+  wait(400ms)
+  tab.click("Look at the line")
+  expect not tab.is_visible(role(:dialog))
+  for control in ["See the report", "Next: August winds"] { tab.click(control) }
+  expect text_of(tab, ".morning") == "August winds" and text_of(tab, ".clock") == "07:00"
 }
