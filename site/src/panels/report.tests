@@ -147,3 +147,55 @@ test "a report that opens by itself ignores clicks for a second, but not one tha
   for control in ["See the report", "Next: August winds"] { tab.click(control) }
   expect text_of(tab, ".morning") == "August winds" and text_of(tab, ".clock") == "07:00"
 }
+
+test "in its first second no click or tap does anything, wherever it lands and at any pace" {
+  set_time_limit(240s)
+  (pace, width, is_finger) = each(("5×", 1280, false), ("20×", 390, true), ("60×", 800, true))
+  tab = open_console()
+  tab.resize(width, 800)
+  run_to_report(tab, pace)
+  before = tab.screen()
+
+  // These are the middle of everything that can be pressed in it, and a grid over the window.
+  controls = tab.bounding_boxes(css(".report :is(button, a, input, select, summary)"))
+  places = controls.map(it => (it.x + it.width / 2.0, it.y + it.height / 2.0))
+    + List.filled_by(25, at => (5.0 + F64(at % 5 * (width - 10) / 4), 5.0 + F64(at / 5 * 195)))
+  for delay in [0ms, 950ms] {
+    wait(delay)
+    for (x, y) in places {
+      press_at(tab, x, y, is_finger)
+      expect tab.screen() == before and tab.is_focused(css(".report h2"))
+    }
+  }
+
+  wait(100ms)
+  press_at(tab, 5.0, 5.0, is_finger)
+  expect not tab.is_visible(role(:dialog))
+}
+
+fn press_at(tab: BrowserTab, x: F64, y: F64, is_finger: Bool) {
+  report = tab.bounding_box(css(".report"))
+  if is_finger {
+    tab.finger_down(css(".report"), x - report.x, y - report.y)
+    tab.finger_up()
+  } else {
+    tab.point_at(css(".report"), x - report.x, y - report.y)
+    tab.pointer_down()
+    tab.pointer_up()
+  }
+}
+
+test "the keyboard works in the report's first second, and so does a click once I've reopened it" {
+  set_time_limit(120s)
+  tab = open_console()
+  run_to_report(tab)
+  match each("enter", "space", "escape") {
+    "escape" => {
+      tab.press("escape")
+      for control in ["See the report", "Try again"] { tab.click(control) }
+    }
+    key => tab.press_in("Try again", key)
+  }
+
+  expect text_of(tab, ".clock") == "07:00" and not tab.is_visible(role(:dialog))
+}
