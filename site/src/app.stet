@@ -87,6 +87,7 @@ view Page() {
     if console.shows_report {
       <Report
         shift={console.shift}
+        ignores_clicks={console.report_ignores_clicks}
         on.close={console.show_report(false)}
         on.begin={console.begin(value)}
       />

@@ -52,7 +52,10 @@ pub fn toggle_running() { @is_running = not @is_running and not @shift.is_over()
 
 pub fn pause() { @is_running = false }
 
-pub fn show_report(is_shown: Bool) { @shows_report = is_shown }
+pub fn show_report(is_shown: Bool) {
+  hold_off_clicks.stop()
+  @shows_report = is_shown
+}
 
 pub fn begin(morning: Morning) {
   @shift = Shift(morning)
@@ -167,4 +170,14 @@ fn finish() {
   pause()
   bests.record(@shift)
   @shows_report = true
+  hold_off_clicks()
 }
+
+// A click just after the report opens by itself was meant for whatever it covered.
+action hold_off_clicks() {
+  restart if running
+
+  await sleep(1s)
+}
+
+pub live report_ignores_clicks = hold_off_clicks.running

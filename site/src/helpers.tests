@@ -106,6 +106,9 @@ pub fn run_until(tab: BrowserTab, time: Str) {
   wait(1s * minutes)
   expect text_of(tab, ".clock") == time
   if tab.is_visible("Pause") { tab.click("Pause") }
+
+  // The report ignores clicks for its first second.
+  if time == "08:00" { wait(1s) }
 }
 
 fn minutes_in(time: Str) -> Int {

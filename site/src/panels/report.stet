@@ -1,4 +1,5 @@
 // How the morning went, shown when it's over.
+import browser
 import fields
 import extra/data_table
 import widgets/dialog
@@ -13,11 +14,29 @@ import ./morning_picker { Best }
 data Row { station: Station, riders: Int, average: Int, longest: Int, unreserved: Int }
 Row is fields.Fields
 
-pub view Report(shift: Shift, on.close, on.begin: Morning) {
+pub view Report(shift: Shift, ignores_clicks: Bool, on.close, on.begin: Morning) {
+  // These hear a press before anything in the dialog does, and on its backdrop too.
+  fn intercept_clicks(box: HTMLElement) {
+    box.on_mousedown(press => intercept(press), capture: true)
+    box.on_click(click => intercept(click), capture: true)
+  }
+
+  fn intercept(press: MouseEvent) {
+    // Enter or the space bar gives a button a click too, but its count is 0.
+    if not ignores_clicks or press.detail == 0 { return }
+    press.prevent_default()
+    press.stop_immediate_propagation()
+  }
+
   own = worst_wait(shift.line, shift.now)
   next = Morning.all[(Int(shift.morning) + 1) % Morning.all.size]
 
-  <dialog.Dialog class="report" aria-label="Report" on.close={on.close()}>
+  <dialog.Dialog
+    class="report"
+    aria-label="Report"
+    on.mount={intercept_clicks(element)}
+    on.close={on.close()}
+  >
     <div class="stack">
       <hgroup>
         <p>"{shift.morning.label}: the rush is over"</p>

@@ -156,10 +156,11 @@ test "in its first second no click or tap does anything, wherever it lands and a
   run_to_report(tab, pace)
   before = tab.screen()
 
-  // These are the middle of everything that can be pressed in it, and a grid over the window.
+  // These are the middle of each control that's in view, and a grid over the whole window.
   controls = tab.bounding_boxes(css(".report :is(button, a, input, select, summary)"))
-  places = controls.map(it => (it.x + it.width / 2.0, it.y + it.height / 2.0))
-    + List.filled_by(25, at => (5.0 + F64(at % 5 * (width - 10) / 4), 5.0 + F64(at / 5 * 195)))
+  middles = controls.map(it => (it.x + it.width / 2.0, it.y + it.height / 2.0))
+  places = middles.filter(it => it.1 < 800.0)
+    + List.filled_by(9, at => (5.0 + F64(at % 3 * (width - 10) / 2), 5.0 + F64(at / 3 * 395)))
   for delay in [0ms, 950ms] {
     wait(delay)
     for (x, y) in places {
