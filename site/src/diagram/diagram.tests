@@ -141,3 +141,48 @@ test "a touch that moves nothing leaves the picture following the window" {
     expect framing(tab) == fresh
   }
 }
+
+fn open_phone(width: Int, height: Int) -> BrowserTab {
+  tab = open_blank_tab()
+  tab.add_touch_screen()
+  tab.resize(width, height)
+  tab.visit("/")
+  tab
+}
+
+fn scrolled(tab: BrowserTab) -> F64 { -tab.bounding_box(css(".console")).y }
+
+// Slides one finger from a point that's this far down the diagram.
+fn swipe(tab: BrowserTab, from: F64, across: F64, down: F64) {
+  tab.finger_down(css(".diagram"), 150.0, from)
+  tab.finger_move(css(".diagram"), 150.0 + across, from + down)
+  tab.finger_up()
+}
+
+test "a swipe up scrolls the page, even after a sideways drag, until I zoom in" {
+  set_time_limit(120s)
+  tab = open_phone(390, 800)
+  swipe(tab, 250.0, 0.0, -180.0)
+  expect scrolled(tab) > 100.0 and framing(tab) == [0.0, -3.0, 808.0, 297.0]
+
+  var before = scrolled(tab)
+  drag_across(tab, 300.0, 100.0)
+  expect scrolled(tab) == before and framing(tab) == [-200.0, -3.0, 808.0, 297.0]
+  swipe(tab, 250.0, 0.0, -100.0)
+  expect scrolled(tab) > before + 50.0 and framing(tab) == [-200.0, -3.0, 808.0, 297.0]
+
+  tab.click("Zoom in")
+  zoomed = framing(tab)
+  before = scrolled(tab)
+  swipe(tab, 250.0, 0.0, -100.0)
+  expect scrolled(tab) == before and framing(tab)[1] == zoomed[1] - 100.0
+}
+
+test "a swipe that drifts as a thumb does leaves the picture following the window" {
+  set_time_limit(120s)
+  tab = open_phone(800, 390)
+  swipe(tab, 200.0, -10.0, -150.0)
+  has_scrolled = scrolled(tab) > 100.0
+  tab.resize(390, 800)
+  expect framing(tab) == [0.0, -3.0, 808.0, 297.0] and has_scrolled
+}
