@@ -160,14 +160,19 @@ test "I can call by keyboard while the line runs, and Tab and the shortcuts go o
   expect tab.is_visible("Resume")
 }
 
-test "on a phone the buttons are big enough to tap, and a call moves nothing" {
-  set_time_limit(120s)
+fn open_phone(width: Int) -> BrowserTab {
   tab = open_blank_tab()
   tab.add_touch_screen()
-  tab.resize(each(320, 390), 800)
+  tab.resize(width, 800)
   tab.visit("/")
   tab.set_frame_rate(4)
   tab.click("60×")
+  tab
+}
+
+test "on a phone the buttons are big enough to tap, and a call moves nothing" {
+  set_time_limit(120s)
+  tab = open_phone(each(320, 390))
   before = button_boxes(tab)
   expect before.all(((_, _, width, height)) => width >= 44.0 and height >= 44.0)
   tab.tap("Gradas")
@@ -180,4 +185,30 @@ test "on a phone the buttons are big enough to tap, and a call moves nothing" {
 fn button_boxes(tab: BrowserTab) -> List<(F64, F64, F64, F64)> {
   top = tab.bounding_box(css(".console")).y
   tab.bounding_boxes(css(".calls button")).map(it => (it.x, it.y - top, it.width, it.height))
+}
+
+fn run_with_buttons_still(tab: BrowserTab) {
+  before = button_boxes(tab)
+  tab.click("Start the rush")
+  for minute in 0..60 {
+    expect (text_of(tab, ".clock"), button_boxes(tab)) == ("07:{minute.zero_pad(2)}", before)
+    wait(1s)
+  }
+}
+
+test "on a phone the buttons hold still while my timetable changes the pattern" {
+  set_time_limit(240s)
+  tab = open_phone(390)
+  write_my_plan(tab)
+  tab.click("Follow timetable")
+  run_with_buttons_still(tab)
+  expect reported(tab)[0] == "15m 30s"
+}
+
+test "on a phone the buttons hold still through a morning on autopilot" {
+  set_time_limit(240s)
+  tab = open_phone(each(320, 390))
+  choose(tab, :market)
+  tab.click("Autopilot")
+  run_with_buttons_still(tab)
 }
