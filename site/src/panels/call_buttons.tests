@@ -1,3 +1,4 @@
+import json
 import test_tabs { BrowserTab, css, open_blank_tab, role, wait }
 import ../helpers {
   choose, eight_open, my_plan, open_console, rehearsed, reported, run_until, shown_pattern,
@@ -211,4 +212,49 @@ test "on a phone the buttons hold still through a morning on autopilot" {
   choose(tab, :market)
   tab.click("Autopilot")
   run_with_buttons_still(tab)
+}
+
+const widths = [320, 340, 360, 375, 390, 414, 480, 600, 768, 900, 960, 1024, 1280]
+
+fn boxes_at_each_width(tab: BrowserTab) -> List<List<(F64, F64, F64, F64)>> {
+  widths.map(width => {
+    tab.resize(width, 800)
+
+    // On a wider screen, the figures below the diagram are only for a screen reader.
+    expect not tab.overflows_horizontally(
+      css(if width > 960 { "html" } else { "html, .waits > *" })
+    )
+    button_boxes(tab)
+  })
+}
+
+test "nothing that a morning brings moves the buttons, at any width" {
+  set_time_limit(300s)
+
+  // The shortest pattern, the longest with a warning, and the shortest again. With the crowds, they
+  // give queues of over a thousand, and long waits at every station.
+  patterns: List<List<Text>> = [
+    ["wayra"],
+    List.filled_by(12, at => "{["mirador", "qhatu", "gradas"][at % 3]}"),
+    ["wayra"],
+  ]
+  rows = List.filled_by(3, at => {
+    json.fill(`{"from":?,"pattern":{"cabins":?}}`, 25200 + [0, 60, 1800][at], patterns[at])
+  })
+
+  tab = if each(true, false) { open_phone(320) } else { open_console() }
+  tab.store(:local, "timetable-worst", "\{\"rows\":[{rows.join(",")}]}")
+  tab.reload()
+  tab.set_frame_rate(4)
+  tab.click("60×")
+  choose(tab, :worst)
+  tab.press("t")
+  before = boxes_at_each_width(tab)
+  for _ in 0..13 { tab.click("Crowd") }
+  for time in ["07:01", "07:29", "07:59"] {
+    run_until(tab, time)
+    tab.press("p")
+    expect boxes_at_each_width(tab) == before
+    tab.press("p")
+  }
 }
