@@ -152,7 +152,7 @@ test "I can call by keyboard while the line runs, and Tab and the shortcuts go o
   tab.resize(1280, 800)
   expect tab.bounding_box(css(".calls")).height > 0.0  // Layout moves this test to Chromium.
   tab.press("p")
-  tab.focus("Cabin 8: Open")
+  tab.focus("Show all")
   for key in ["tab", "enter"] { tab.press(key) }
   wait(0.25s)
   for key in ["tab", "space"] { tab.press(key) }
@@ -226,6 +226,15 @@ fn boxes_at_each_width(tab: BrowserTab) -> List<List<(F64, F64, F64, F64)>> {
     )
     button_boxes(tab)
   })
+}
+
+// If it didn't, at a few widths the controls would wrap differently, and move all that's below.
+test "the run button keeps its width when the line starts" {
+  set_time_limit(120s)
+  tab = if each(true, false) { open_phone(1280) } else { open_console() }
+  before = tab.bounding_box(css(".run"))
+  tab.click("Start the rush")
+  expect tab.bounding_box(css(".run")) == before
 }
 
 test "nothing that a morning brings moves the buttons, at any width" {

@@ -11,16 +11,19 @@ pub view PatternEditor() {
   next = current.place_of(console.shift.line.rope.departures() + 1)
 
   <section class="card stack pattern">
+    // The call buttons come before anything whose height follows the pattern, so they hold still.
     <header class="row">
       <h2>"Your pattern"</h2>
+      <CallButtons/>
+    </header>
+    <div class="row">
       <small class="muted">"Press a cabin to change its station."</small>
       <PatternButtons current={current} on.change={console.edit_pattern(value)}/>
-    </header>
+    </div>
     <CabinButtons current={current} next={next} on.change={console.edit_pattern(value)}/>
     <p class="summary">{summary(current)}</p>
     <ShutOutWarning current={current}/>
     <StaleWarning taken_at={console.taken_at_if_stale}/>
-    <CallButtons/>
   </section>
 }
 
