@@ -88,6 +88,22 @@ test "saved bests that can't be read show as none" {
   expect listed_bests(tab) == ["", "", "", ""]
 }
 
+test "a saved best that isn't valid costs no other, before my next result or after it" {
+  set_time_limit(120s)
+  tab = open_console()
+  tab.store(
+    :local,
+    "bests",
+    "\{\"waits\":\{\"market\":900,\"windy\":{each("-1", `"soon"`, "null")}}}",
+  )
+  tab.reload()
+  expect listed_bests(tab) == ["", "", "15m 00s", ""]
+  tab.click("60×")
+  run_until(tab, "08:00")
+  tab.reload()
+  expect listed_bests(tab) == ["33m 46s", "", "15m 00s", ""]
+}
+
 test "a morning that's left early doesn't count" {
   tab = open_console()
   run_until(tab, "07:02")
