@@ -1,5 +1,6 @@
-import test_tabs { BrowserTab, css, wait }
+import test_tabs { BrowserTab, css, open_blank_tab, wait }
 import ./helpers { choose, my_five, open_console, run_until, set_my_five, shown_pattern, text_of }
+import ./rules/clock { wait_text }
 
 with test_tabs
 
@@ -102,6 +103,53 @@ test "a saved best that isn't valid costs no other, before my next result or aft
   run_until(tab, "08:00")
   tab.reload()
   expect listed_bests(tab) == ["33m 46s", "", "15m 00s", ""]
+}
+
+type Damage =
+  | negative
+  | fraction
+  | too_large
+  | text
+  | null
+  | list
+  | object
+  | half_a_character
+  | deep
+
+type Entry = missing | valid(u16) | damaged(Damage) | damaged_twice(Damage)
+
+fn damaged_text(damage: Damage) -> Text {
+  match damage {
+    :negative => "-1"
+    :fraction => "0.5"
+    :too_large => "1e999"
+    :text => `"900"`
+    :null => "null"
+    :list => "[900]"
+    :object => `{"market":1,"market":2}`
+    :half_a_character => `"\ud800"`
+    :deep => "[".repeat(500) + "]".repeat(500)
+  }
+}
+
+fn members_for(name: Str, entry: Entry) -> List<Text> {
+  match entry {
+    :missing => []
+    :valid(seconds) => ["\"{name}\":{seconds}"]
+    :damaged(damage) => ["\"{name}\":{damaged_text(damage)}"]
+    :damaged_twice(damage) => List.filled(2, "\"{name}\":{damaged_text(damage)}")
+  }
+}
+
+test "each valid best is listed, whatever is saved beside it" (entries: [Entry; 5]) {
+  set_time_limit(120s)
+  names = ["ordinary", "windy", "market", "worst", "holiday"]
+  members = List.filled_by(5, at => members_for(names[at], entries[at])).flat_map(it => it)
+  tab = open_blank_tab()
+  tab.store(:local, "bests", "\{\"waits\":\{{members.join(",")}}}")
+  tab.visit("/")
+  expect listed_bests(tab)
+    == entries[..4].map(entry => if entry is :valid(seconds) { wait_text(seconds) } else { "" })
 }
 
 test "a morning that's left early doesn't count" {
