@@ -10,7 +10,24 @@ import ./rules/shift { Shift }
 data Bests { waits: Map<Text, Size> = Map() }
 Bests is Json
 
-live saved = storage.slot("bests", Bests {})
+live saved = storage.slot("bests", Bests {}, from_text: read_bests)
+
+fn read_bests(text: Str) -> Bests? {
+  json.decode_saved<Bests>(text) catch _ { return salvage(text) }
+}
+
+// Reads each best by itself, so that one that isn't valid costs no other.
+fn salvage(text: Str) -> Bests? {
+  lenient = json.Options { allow_duplicates: true, keep_deeper_raw: true }
+  document = json.parse_with(text, lenient) catch _ { return none }
+  var bests = Bests {}
+  for member in try document.at("waits").as_object() {
+    wait = json.try_decode<Size>(member.value.json()) else continue
+    bests.waits[member.name] = min(wait, bests.waits.get(member.name) else wait)
+  }
+
+  bests
+}
 
 pub fn best_for(morning: Morning) -> Size? { @saved.value.waits.get(morning.name) }
 

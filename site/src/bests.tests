@@ -141,6 +141,13 @@ fn members_for(name: Str, entry: Entry) -> List<Text> {
   }
 }
 
+test "a damaged best that repeats a name costs no other, and a repeated best keeps its lowest" {
+  tab = open_console()
+  tab.store(:local, "bests", `{"waits":{"windy":{"a":1,"a":2},"market":0,"worst":5,"worst":7}}`)
+  tab.reload()
+  expect listed_bests(tab) == ["", "", "0s", "5s"]
+}
+
 test "each valid best is listed, whatever is saved beside it" (entries: [Entry; 5]) {
   set_time_limit(120s)
   names = ["ordinary", "windy", "market", "worst", "holiday"]
