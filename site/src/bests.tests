@@ -1,5 +1,8 @@
 import test_tabs { BrowserTab, css, open_blank_tab, wait }
-import ./helpers { choose, my_five, open_console, run_until, set_my_five, shown_pattern, text_of }
+import ./helpers {
+  choose, my_five, open_console, reported_wait, run_until, set_my_five, shown_pattern, speed_up,
+  text_of,
+}
 import ./rules/clock { wait_text }
 
 with test_tabs
@@ -18,10 +21,6 @@ fn listed_bests(tab: BrowserTab) -> List<Text> {
   )
   tab.press("escape")
   listed
-}
-
-fn reported_wait(tab: BrowserTab) -> Text {
-  text_of(tab, ".report h2").strip_prefix("The longest wait was ") else panic("there's no report")
 }
 
 // With no empty cabins, the ordinary morning's longest wait is 33m 46s.
@@ -99,7 +98,7 @@ test "a saved best that isn't valid costs no other, before my next result or aft
   )
   tab.reload()
   expect listed_bests(tab) == ["", "", "15m 00s", ""]
-  tab.click("60×")
+  speed_up(tab)
   run_until(tab, "08:00")
   tab.reload()
   expect listed_bests(tab) == ["33m 46s", "", "15m 00s", ""]

@@ -1,14 +1,36 @@
 import json
-import test_tabs { BrowserTab, css, open_tab, role, wait }
+import test_tabs { BoundingBox, BrowserTab, css, open_blank_tab, open_tab, role, wait }
 import ./diagram/layout
 import ./rules/mornings { Morning }
 
-// At four frames a second and the fastest pace, each frame is 15 seconds on the line.
 pub fn open_console(browser: Str = "tab") -> BrowserTab {
   tab = open_tab("/", browser: browser)
+  speed_up(tab)
+  tab
+}
+
+// This is a fresh load on a screen of that size, so it's at the usual pace.
+pub fn open_at(width: Int, height: Int, has_touch: Bool = false) -> BrowserTab {
+  tab = open_blank_tab()
+  if has_touch { tab.add_touch_screen() }
+  tab.resize(width, height)
+  tab.visit("/")
+  tab
+}
+
+// At four frames a second and the fastest pace, each frame is 15 seconds on the line.
+pub fn speed_up(tab: BrowserTab) {
   tab.set_frame_rate(4)
   tab.click("60×")
-  tab
+}
+
+// How far down the page has been scrolled.
+pub fn scrolled(tab: BrowserTab) -> F64 { -tab.bounding_box(css(".console")).y }
+
+// These are measured from the top of the page, so scrolling doesn't change them.
+pub fn boxes_on_page(tab: BrowserTab, target: Str) -> List<BoundingBox> {
+  offset = scrolled(tab)
+  tab.bounding_boxes(target).map(box => BoundingBox { ..box, y: box.y + offset })
 }
 
 pub fn text_of(tab: BrowserTab, selector: Str) -> Text { tab.texts(css(selector)).join(" | ") }
@@ -40,6 +62,8 @@ pub fn shown_rows(tab: BrowserTab) -> List<Text> {
 
 pub fn row_text(time: Str, cabins: [Text]) -> Text { "{time} {cabins.join(" ")}" }
 
+pub fn row_times(tab: BrowserTab) -> Text { text_of(tab, ".rows time") }
+
 pub fn add_row(tab: BrowserTab, time: Str) {
   tab.click(role(:button, "Add a row"))
   tab.type(css(".time-form input"), time)
@@ -65,6 +89,18 @@ pub fn set_row(tab: BrowserTab, time: Str, cabins: [Text]) {
       at += 1
     }
   }
+}
+
+// These three are for either question about replacing a timetable.
+pub fn is_asking(tab: BrowserTab) -> Bool { tab.count(css("dialog.confirm")) == 1 }
+
+pub fn agree(tab: BrowserTab) { tab.click(css("dialog.confirm button", text: "Replace it")) }
+
+pub fn decline(tab: BrowserTab) { tab.click(css("dialog.confirm button", text: "Cancel")) }
+
+pub fn keep_as_timetable(tab: BrowserTab) {
+  tab.click("Keep as timetable")
+  agree(tab)
 }
 
 pub const two_for_gradas: List<Text> = ["Open", "Gradas", "Open", "Gradas", "Open"]
@@ -134,11 +170,19 @@ pub fn cabins_on_each_line(tab: BrowserTab, editor: Str) -> List<Int> {
   counts.values()
 }
 
+pub fn reported_wait(tab: BrowserTab) -> Text {
+  text_of(tab, ".report h2").strip_prefix("The longest wait was ") else panic("there's no report")
+}
+
+// The report's column of each station's longest wait.
+pub fn longest_by_station(tab: BrowserTab) -> Text {
+  text_of(tab, ".report tbody tr > :nth-child(4)")
+}
+
 // The longest wait, the riders still waiting, the reserved cabins and the unused seats.
 pub fn reported(tab: BrowserTab) -> List<Text> {
-  wait_words = text_of(tab, ".report h2").replace("The longest wait was ", "")
   sentences = tab.texts(css(".report .left, .report .reservations")).join(" ")
-  [wait_words] + sentences.split(' ').list().filter_map(word => {
+  [reported_wait(tab)] + sentences.split(' ').list().filter_map(word => {
     number = try word.strip_suffix(".")
     (try number.replace(",", "").to_int()).with_commas()
   })
@@ -149,8 +193,13 @@ pub fn rehearsed(tab: BrowserTab) -> List<Text> {
   tab.texts(css(".rehearsal dl > :not(.at-station) dd"))
 }
 
-// These names are in people's browsers. Each row starts so many seconds after 07:00.
-pub fn saved_timetable(starts: [Int], cabins: [Text]) -> Text {
-  rows = starts.map(it => json.fill(`{"from":?,"pattern":{"cabins":?}}`, 25200 + it, cabins))
+// These names are in people's browsers. Each row starts so many seconds after 07:00, and the rows
+// take the patterns in turn.
+pub fn saved_timetable(starts: [Int], patterns: [List<Text>]) -> Text {
+  rows = List.filled_by(starts.size, at => {
+    cabins = patterns[at % patterns.size]
+    json.fill(`{"from":?,"pattern":{"cabins":?}}`, 25200 + starts[at], cabins)
+  })
+
   "\{\"rows\":[{rows.join(",")}]}"
 }

@@ -1,6 +1,7 @@
 import test_tabs { BrowserTab, css, open_tab }
 import ./helpers {
-  add_row, choose, my_five, open_console, run_until, set_my_five, shown_pattern, text_of,
+  add_row, choose, my_five, open_console, row_times, run_until, set_my_five, shown_pattern,
+  speed_up, text_of,
 }
 
 with test_tabs
@@ -23,7 +24,7 @@ test "a reload keeps my pattern, the morning and the autopilot, but not the morn
   run_until(tab, "07:10")
   tab.click("Resume")
   tab.reload()
-  tab.click("60×")
+  speed_up(tab)
   expect tab.screen() == at_seven and tab.is_checked("Autopilot")
   tab.click("Autopilot")
   expect shown_setup(tab) == ("Market day", my_five, false)
@@ -61,7 +62,7 @@ test "after a reload, a suggestion that I took counts as made by hand" {
   run_until(tab, "07:10")
   expect text_of(tab, ".stale") != ""
   tab.reload()
-  tab.click("60×")
+  speed_up(tab)
   run_until(tab, "07:11")
   expect text_of(tab, ".stale") == "" and tab.is_enabled("Use this pattern")
 }
@@ -141,5 +142,5 @@ test "the console still works when nothing can be saved" {
   set_my_five(tab)
   add_row(tab, "07:30")
   run_until(tab, "07:01")
-  expect shown_pattern(tab) == my_five and text_of(tab, ".rows time") == "07:00 | 07:30"
+  expect shown_pattern(tab) == my_five and row_times(tab) == "07:00 | 07:30"
 }

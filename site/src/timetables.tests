@@ -1,9 +1,9 @@
 import json
 import test_tabs { BrowserTab, css, role, wait }
 import ./helpers {
-  add_row, choose, eight_open, move_row, my_five, my_plan, open_console, rehearsed, reported,
-  row_text, run_until, saved_timetable, set_row, shown_pattern, shown_rows, text_of, two_for_gradas,
-  write_my_plan,
+  add_row, agree, choose, decline, eight_open, is_asking, keep_as_timetable, move_row, my_five,
+  my_plan, open_console, rehearsed, reported, reported_wait, row_text, row_times, run_until,
+  saved_timetable, set_row, shown_pattern, shown_rows, text_of, two_for_gradas, write_my_plan,
 }
 
 with test_tabs
@@ -70,10 +70,10 @@ test "removing the row in force brings back the one before it, from the next sec
   run_until(tab, "07:40")
   expect shown_pattern(tab) == ["Open", "Mirador", "Open"]
   run_until(tab, "08:00")
-  expect reported(tab)[0] == "18m 48s" and reported(tab)[3] == "282"
+  expect reported_wait(tab) == "18m 48s" and reported(tab)[3] == "282"
 
   // What's kept is what ran, and the switch stays on.
-  for control in ["Keep as timetable", "Replace it"] { tab.click(control) }
+  keep_as_timetable(tab)
   expect shown_rows(tab) == my_plan[..3] + [row_text("07:35", my_five), my_plan[3]]
   expect tab.is_checked("Follow timetable") and rehearsed(tab) == ["–", "–", "–", "–"]
 }
@@ -115,13 +115,13 @@ test "a reload gets a timetable as it was last changed, and what changes nothing
   choose(first, :market)
   add_row(first, "07:10")
   agree(first)
-  expect text_of(first, ".rows time") == "07:00 | 07:10"
+  expect row_times(first) == "07:00 | 07:10"
   add_row(second, "07:30")
   agree(second)
   move_row(first, "07:10", "07:10")
   add_row(first, "07:10")
   first.reload()
-  expect text_of(first, ".rows time") == "07:00 | 07:20 | 07:30"
+  expect row_times(first) == "07:00 | 07:20 | 07:30"
 }
 
 test "each morning's timetable comes back under that morning" {
@@ -135,7 +135,7 @@ test "each morning's timetable comes back under that morning" {
   tab.reload()
   for at, morning in reverse Morning.all {
     choose(tab, morning)
-    expect text_of(tab, ".rows time") == "07:00 | 07:1{at}"
+    expect row_times(tab) == "07:00 | 07:1{at}"
     expect tab.stored(:local, "timetable-{morning.name}") is not none
   }
 }
@@ -147,19 +147,19 @@ test "a saved timetable that can't be read or isn't valid starts afresh, and cos
   choose(tab, :windy)
   tab.press("t")
   tab.store(:local, "bests", `{"waits":{"windy":900}}`)
-  tab.store(:local, "timetable-windy", saved_timetable([0, 1800], ["qhatu"]))
+  tab.store(:local, "timetable-windy", saved_timetable([0, 1800], [["qhatu"]]))
   tab.reload()
   expect shown_rows(tab) == ["07:00 Qhatu", "07:30 Qhatu"]
 
   for bad in [
-    saved_timetable([0, 240, 1800, 1800], ["qhatu"]),
-    saved_timetable([0, 1800, 240], ["qhatu"]),
-    saved_timetable([60], ["qhatu"]),
-    saved_timetable([0, 90], ["qhatu"]),
-    saved_timetable([0, 3600], ["qhatu"]),
-    saved_timetable([], ["qhatu"]),
-    saved_timetable([0], []),
-    saved_timetable([0], ["centro"]),
+    saved_timetable([0, 240, 1800, 1800], [["qhatu"]]),
+    saved_timetable([0, 1800, 240], [["qhatu"]]),
+    saved_timetable([60], [["qhatu"]]),
+    saved_timetable([0, 90], [["qhatu"]]),
+    saved_timetable([0, 3600], [["qhatu"]]),
+    saved_timetable([], [["qhatu"]]),
+    saved_timetable([0], [[]]),
+    saved_timetable([0], [["centro"]]),
     "nonsense",
   ] {
     tab.store(:local, "timetable-windy", bad)
@@ -170,20 +170,12 @@ test "a saved timetable that can't be read or isn't valid starts afresh, and cos
   expect text_of(tab, ".morning") == "August winds" and tab.is_checked("Follow timetable")
   add_row(tab, "07:10")
   tab.reload()
-  expect text_of(tab, ".rows time") == "07:00 | 07:10"
+  expect row_times(tab) == "07:00 | 07:10"
   choose(tab, :ordinary)
   tab.click(css(".morning"))
   expect shown_rows(tab) == [row_text("07:00", my_five)]
     and text_of(tab, ".best") == "Your best: 15m 00s"
 }
-
-fn is_asking(tab: BrowserTab) -> Bool { tab.count(css("dialog.confirm")) == 1 }
-
-fn agree(tab: BrowserTab) { tab.click(css("dialog.confirm button", text: "Replace it")) }
-
-fn decline(tab: BrowserTab) { tab.click(css("dialog.confirm button", text: "Cancel")) }
-
-fn row_times(tab: BrowserTab) -> Text { text_of(tab, ".rows time") }
 
 test "an older tab asks once before it replaces the rows that another has saved" {
   set_time_limit(120s)
@@ -233,7 +225,7 @@ test "the question pauses the line, and isn't asked of a refused edit or another
 test "a tab that missed another's save asks too, and again after each new one" {
   tab = open_console()
   for starts in [[0, 600], [0, 1200]] {
-    theirs = saved_timetable(starts, ["qhatu"])
+    theirs = saved_timetable(starts, [["qhatu"]])
     tab.store(:local, "timetable-ordinary", theirs, is_heard: false)
     tab.click("Add a cabin at 07:00")
     expect tab.stored(:local, "timetable-ordinary") == theirs
@@ -279,8 +271,7 @@ test "keeping a morning over another tab's rows asks only its own question" {
   tab = open_console()
   add_row(open_console(), "07:10")
   run_until(tab, "08:00")
-  tab.click("Keep as timetable")
-  agree(tab)
+  keep_as_timetable(tab)
   expect tab.is_visible("Kept.") and not is_asking(tab)
   tab.press("escape")
   add_row(tab, "07:20")
@@ -371,7 +362,7 @@ test "a tab asks just when it would replace saved rows that it doesn't show, and
         held[who] = saved.map(it => it else fresh)
       }
       :damage => {
-        tab.store(:local, "timetable-{morning.name}", saved_timetable([60], ["qhatu"]))
+        tab.store(:local, "timetable-{morning.name}", saved_timetable([60], [["qhatu"]]))
         saved[Int(morning)] = none
       }
       else => {

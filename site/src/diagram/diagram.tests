@@ -1,5 +1,7 @@
-import test_tabs { BrowserTab, css, open_blank_tab, wait }
-import ../helpers { cabin_places, evenly_spaced, open_console, run_until, seconds_in }
+import test_tabs { BrowserTab, css, wait }
+import ../helpers {
+  cabin_places, evenly_spaced, open_at, open_console, run_until, scrolled, seconds_in,
+}
 
 with test_tabs
 
@@ -53,13 +55,6 @@ test "a long queue's dots stop at the bottom of the picture, but its count is th
   )
   expect paths.join("").bytes.count(it => it == 'M') == 550
   expect tab.texts(css(".station.for-qhatu .count")) == ["640 waiting"]
-}
-
-fn open_at(width: Int, height: Int) -> BrowserTab {
-  tab = open_blank_tab()
-  tab.resize(width, height)
-  tab.visit("/")
-  tab
 }
 
 // The picture's place in its frame and its size, in whole pixels, once it has settled.
@@ -145,16 +140,6 @@ test "a touch that moves nothing leaves the picture following the window" {
   }
 }
 
-fn open_phone(width: Int, height: Int) -> BrowserTab {
-  tab = open_blank_tab()
-  tab.add_touch_screen()
-  tab.resize(width, height)
-  tab.visit("/")
-  tab
-}
-
-fn scrolled(tab: BrowserTab) -> F64 { -tab.bounding_box(css(".console")).y }
-
 // Slides one finger from a point that's this far down the diagram, and returns how far the page
 // scrolled. That leaves out any scrolling to bring the diagram into view.
 fn swipe(tab: BrowserTab, from: F64, across: F64, down: F64) -> F64 {
@@ -167,7 +152,7 @@ fn swipe(tab: BrowserTab, from: F64, across: F64, down: F64) -> F64 {
 
 test "a swipe up scrolls the page, even after a sideways drag, until I zoom in" {
   set_time_limit(120s)
-  tab = open_phone(390, 800)
+  tab = open_at(390, 800, has_touch: true)
   expect swipe(tab, 200.0, 0.0, -180.0) > 100.0 and framing(tab) == [0.0, -3.0, 808.0, 297.0]
   expect swipe(tab, 200.0, -200.0, 0.0) == 0.0 and framing(tab) == [-200.0, -3.0, 808.0, 297.0]
   expect swipe(tab, 200.0, 0.0, -100.0) > 50.0 and framing(tab) == [-200.0, -3.0, 808.0, 297.0]
@@ -179,7 +164,7 @@ test "a swipe up scrolls the page, even after a sideways drag, until I zoom in" 
 
 test "a swipe that drifts as a thumb does leaves the picture following the window" {
   set_time_limit(120s)
-  tab = open_phone(800, 390)
+  tab = open_at(800, 390, has_touch: true)
   has_scrolled = swipe(tab, 200.0, -10.0, -150.0) > 100.0
   tab.resize(390, 800)
   expect framing(tab) == [0.0, -3.0, 808.0, 297.0] and has_scrolled
@@ -190,9 +175,9 @@ const swipes = [(0.0, -70.0), (0.0, 50.0), (-40.0, -70.0), (30.0, 50.0), (8.0, -
 
 test "no swipe up or down counts as moving the picture, on any screen" {
   set_time_limit(240s)
-  fresh = framing(open_phone(500, 800))
+  fresh = framing(open_at(500, 800, has_touch: true))
   for (width, height) in [(320, 480), (390, 800), (800, 390), (1024, 600)] {
-    tab = open_phone(width, height)
+    tab = open_at(width, height, has_touch: true)
     for (across, down) in swipes { expect_scroll(tab, across, down) }
     tab.resize(500, 800)
     expect framing(tab) == fresh
@@ -207,9 +192,9 @@ fn expect_scroll(tab: BrowserTab, across: F64, down: F64) {
 test "however I've set the picture, a swipe moves it only if it's larger than on a fresh load" {
   set_time_limit(240s)
   screens = [(390, 800), (800, 390)]
-  fresh_widths = screens.map(it => framing(open_phone(it.0, it.1))[2])
+  fresh_widths = screens.map(it => framing(open_at(it.0, it.1, has_touch: true))[2])
   (set_on, by_hand) = (each(0, 1), each(ByHand.all))
-  tab = open_phone(screens[set_on].0, screens[set_on].1)
+  tab = open_at(screens[set_on].0, screens[set_on].1, has_touch: true)
   set_picture(tab, by_hand)
   for at, (width, height) in screens {
     tab.resize(width, height)
@@ -229,7 +214,7 @@ test "however I've set the picture, a swipe moves it only if it's larger than on
 
 test "the mouse, a drag that starts sideways and a pinch still move the picture up and down" {
   set_time_limit(120s)
-  tab = open_phone(800, 390)
+  tab = open_at(800, 390, has_touch: true)
   diagram = css(".diagram")
   tab.hover(diagram)
   before = scrolled(tab)

@@ -1,8 +1,8 @@
-import json
-import test_tabs { BrowserTab, css, open_blank_tab, role, wait }
+import test_tabs { BoundingBox, BrowserTab, css, role, wait }
 import ../helpers {
-  choose, eight_open, my_plan, open_console, rehearsed, reported, run_until, shown_pattern,
-  shown_rows, text_of, write_my_plan,
+  boxes_on_page, choose, eight_open, keep_as_timetable, longest_by_station, my_plan, open_at,
+  open_console, rehearsed, reported, reported_wait, run_until, saved_timetable, shown_pattern,
+  shown_rows, speed_up, text_of, write_my_plan,
 }
 
 with test_tabs
@@ -12,8 +12,6 @@ const no_calls = "Mirador | Qhatu | Gradas"
 fn buttons(tab: BrowserTab) -> Text { text_of(tab, ".calls button") }
 
 fn pressable(tab: BrowserTab) -> Text { text_of(tab, ".calls button:enabled") }
-
-fn reported_waits(tab: BrowserTab) -> Text { text_of(tab, ".report tbody tr > :nth-child(4)") }
 
 test "with every cabin full, a call waits for the top, and lasts until its cabin gets there" {
   set_time_limit(180s)
@@ -33,7 +31,7 @@ test "with every cabin full, a call waits for the top, and lasts until its cabin
   expect pressable(tab) == no_calls and tab.count(css(".cabin.for-gradas")) == 0
   run_until(tab, "08:00")
   expect reported(tab) == ["33m 46s", "120", "1", "0"]
-  expect reported_waits(tab) == "4m 04s | 33m 18s | 31m 51s | 33m 46s"
+  expect longest_by_station(tab) == "4m 04s | 33m 18s | 31m 51s | 33m 46s"
   tab.press("escape")
   expect buttons(tab) == no_calls and pressable(tab) == "" and shown_pattern(tab) == eight_open
 }
@@ -47,7 +45,7 @@ test "two stations can each have a call, and the line with no empty cabins gets 
   expect buttons(tab) == "Mirador | Qhatu | Gradas On its way"
     and pressable(tab) == "Mirador | Qhatu"
   run_until(tab, "08:00")
-  expect reported_waits(tab) == "4m 15s | 32m 11s | 31m 51s | 33m 46s"
+  expect longest_by_station(tab) == "4m 15s | 32m 11s | 31m 51s | 33m 46s"
   expect reported(tab)[2..] == ["2", "0"]
   expect text_of(tab, ".report tbody tr:has(.for-mirador) > :last-child") == "32m 57s"
 }
@@ -67,7 +65,7 @@ test "a call on a timetable takes a cabin at once, counts toward my best, and is
   expect reported(tab) == ["15m 30s", "29", "89", "267"]
   expect text_of(tab, ".report .best") == "Your best: 15m 30s"
 
-  for control in ["Keep as timetable", "Replace it"] { tab.press_in(control, "enter") }
+  keep_as_timetable(tab)
   tab.press("escape")
   tab.click("Rehearse")
   expect shown_rows(tab) == my_plan and rehearsed(tab)[2] == "88"
@@ -83,7 +81,7 @@ test "a call leaves the autopilot on, and the line that's on autopilot all morni
   expect tab.is_checked("Autopilot") and shown_pattern(tab) == suggested
   run_until(tab, "08:00")
   expect reported(tab) == ["15m 50s", "16", "104", "7"]
-  expect reported_waits(tab) == "13m 25s | 15m 50s | 15m 36s | 15m 40s"
+  expect longest_by_station(tab) == "13m 25s | 15m 50s | 15m 36s | 15m 40s"
   tab.press("escape")
   expect text_of(tab, ".scores dd") == "15m 50s | 16m 48s | 33m 46s"
 }
@@ -129,7 +127,7 @@ test "starting any morning, or reloading, forgets my calls" {
     }
     else => {
       tab.reload()
-      tab.click("60×")
+      speed_up(tab)
     }
   }
 
@@ -161,21 +159,12 @@ test "I can call by keyboard while the line runs, and Tab and the shortcuts go o
   expect tab.is_visible("Resume")
 }
 
-fn open_phone(width: Int) -> BrowserTab {
-  tab = open_blank_tab()
-  tab.add_touch_screen()
-  tab.resize(width, 800)
-  tab.visit("/")
-  tab.set_frame_rate(4)
-  tab.click("60×")
-  tab
-}
-
 test "on a phone the buttons are big enough to tap, and a call moves nothing" {
   set_time_limit(120s)
-  tab = open_phone(each(320, 390))
+  tab = open_at(each(320, 390), 800, has_touch: true)
+  speed_up(tab)
   before = button_boxes(tab)
-  expect before.all(((_, _, width, height)) => width >= 44.0 and height >= 44.0)
+  expect before.all(box => box.width >= 44.0 and box.height >= 44.0)
   tab.tap("Gradas")
   run_until(tab, "07:01")
   tab.tap("Mirador")
@@ -183,10 +172,7 @@ test "on a phone the buttons are big enough to tap, and a call moves nothing" {
   expect button_boxes(tab) == before and not tab.overflows_horizontally(css("html, .calls button"))
 }
 
-fn button_boxes(tab: BrowserTab) -> List<(F64, F64, F64, F64)> {
-  top = tab.bounding_box(css(".console")).y
-  tab.bounding_boxes(css(".calls button")).map(it => (it.x, it.y - top, it.width, it.height))
-}
+fn button_boxes(tab: BrowserTab) -> List<BoundingBox> { boxes_on_page(tab, css(".calls button")) }
 
 fn run_with_buttons_still(tab: BrowserTab) {
   before = button_boxes(tab)
@@ -199,16 +185,18 @@ fn run_with_buttons_still(tab: BrowserTab) {
 
 test "on a phone the buttons hold still while my timetable changes the pattern" {
   set_time_limit(240s)
-  tab = open_phone(390)
+  tab = open_at(390, 800, has_touch: true)
+  speed_up(tab)
   write_my_plan(tab)
   tab.click("Follow timetable")
   run_with_buttons_still(tab)
-  expect reported(tab)[0] == "15m 30s"
+  expect reported_wait(tab) == "15m 30s"
 }
 
 test "on a phone the buttons hold still through a morning on autopilot" {
   set_time_limit(240s)
-  tab = open_phone(each(320, 390))
+  tab = open_at(each(320, 390), 800, has_touch: true)
+  speed_up(tab)
   choose(tab, :market)
   tab.click("Autopilot")
   run_with_buttons_still(tab)
@@ -216,7 +204,7 @@ test "on a phone the buttons hold still through a morning on autopilot" {
 
 const widths = [320, 340, 360, 375, 390, 414, 480, 600, 768, 900, 960, 1024, 1280]
 
-fn boxes_at_each_width(tab: BrowserTab) -> List<List<(F64, F64, F64, F64)>> {
+fn boxes_at_each_width(tab: BrowserTab) -> List<List<BoundingBox>> {
   widths.map(width => {
     tab.resize(width, 800)
 
@@ -231,7 +219,7 @@ fn boxes_at_each_width(tab: BrowserTab) -> List<List<(F64, F64, F64, F64)>> {
 // If it didn't, at a few widths the controls would wrap differently, and move all that's below.
 test "the run button keeps its width when the line starts" {
   set_time_limit(120s)
-  tab = if each(true, false) { open_phone(1280) } else { open_console() }
+  tab = open_at(1280, 800, has_touch: each(true, false))
   before = tab.bounding_box(css(".run"))
   tab.click("Start the rush")
   expect tab.bounding_box(css(".run")) == before
@@ -247,15 +235,11 @@ test "nothing that a morning brings moves the buttons, at any width" {
     List.filled_by(12, at => "{["mirador", "qhatu", "gradas"][at % 3]}"),
     ["wayra"],
   ]
-  rows = List.filled_by(3, at => {
-    json.fill(`{"from":?,"pattern":{"cabins":?}}`, 25200 + [0, 60, 1800][at], patterns[at])
-  })
 
-  tab = if each(true, false) { open_phone(320) } else { open_console() }
-  tab.store(:local, "timetable-worst", "\{\"rows\":[{rows.join(",")}]}")
+  tab = open_at(320, 800, has_touch: each(true, false))
+  tab.store(:local, "timetable-worst", saved_timetable([0, 60, 1800], patterns))
   tab.reload()
-  tab.set_frame_rate(4)
-  tab.click("60×")
+  speed_up(tab)
   choose(tab, :worst)
   tab.press("t")
   before = boxes_at_each_width(tab)

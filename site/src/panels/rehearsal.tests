@@ -1,7 +1,7 @@
 import test_tabs { BrowserTab, css, wait }
 import ../helpers {
-  add_row, choose, eight_open, move_row, my_five, open_console, rehearsed, reported, run_until,
-  set_row, shown_pattern, text_of, write_my_plan,
+  add_row, choose, eight_open, longest_by_station, move_row, my_five, open_console, rehearsed,
+  reported, run_until, set_row, shown_pattern, text_of, write_my_plan,
 }
 
 with test_tabs
@@ -52,7 +52,7 @@ test "following a timetable gives its rehearsal's figures, at any pace" {
   }
 
   expect reported(tab) == my_plans_figures
-  expect text_of(tab, ".report tbody tr > :nth-child(4)") == my_plans_waits
+  expect longest_by_station(tab) == my_plans_waits
   tab.press("escape")
   expect rehearsed(tab) == my_plans_figures and text_of(tab, ".at-station dd") == my_plans_waits
 }

@@ -1,7 +1,7 @@
 import test_tabs { BrowserTab, becomes_true, css, role, wait }
 import ../helpers {
-  choose, eight_open, my_five, open_console, rehearsed, reported, row_text, run_until, set_my_five,
-  shown_rows, text_of,
+  choose, eight_open, my_five, open_console, rehearsed, reported, reported_wait, row_text,
+  run_until, set_my_five, shown_rows, text_of,
 }
 import ../rules/pattern { Pattern }
 
@@ -20,7 +20,7 @@ test "the report gives the morning's figures, and leads on to the next" {
   plan.cycle(0)
   while not same.is_over() { same.tick(plan) }
   own = origins.map(it => same.line.platform(it).worst_wait(same.now)).max() else 0
-  expect text_of(tab, ".report h2") == "The longest wait was {wait_text(own)}"
+  expect reported_wait(tab) == wait_text(own)
   expect text_of(tab, ".verdict")
     == "That's {compared(own, 2026)} with no empty cabins, and {compared(own, 1008)} on autopilot."
   expect text_of(tab, ".left").contains(": {same.line.waiting()}.")
@@ -140,7 +140,7 @@ test "a report that opens by itself ignores clicks for a second, but not one tha
   expect text_of(tab, ".clock") == "08:00"
   wait(650ms)
   tab.click("Try again")
-  expect reported(tab)[0] == "33m 46s" and text_of(tab, ".clock") == "08:00"
+  expect reported_wait(tab) == "33m 46s" and text_of(tab, ".clock") == "08:00"
   wait(400ms)
   tab.click("Look at the line")
   expect not tab.is_visible(role(:dialog))

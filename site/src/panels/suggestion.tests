@@ -1,5 +1,7 @@
-import test_tabs { BrowserTab, css, role, wait }
-import ../helpers { choose, eight_open, open_console, run_until, shown_pattern, text_of }
+import test_tabs { BoundingBox, BrowserTab, css, wait }
+import ../helpers {
+  boxes_on_page, choose, eight_open, open_console, reported_wait, run_until, shown_pattern, text_of,
+}
 
 with test_tabs
 
@@ -107,13 +109,12 @@ test "the warning doesn't move the button that answers it, on any screen" {
   set_time_limit(180s)
   tab = open_console()
   take_at_five_past(tab)
-  var places = List<List<(F64, F64)>>()
+  var places = List<List<BoundingBox>>()
   for time in ["07:09", "07:10"] {
     run_until(tab, time)
     places.push([320, 360, 390, 480, 800, 1000, 1280].map(width => {
       tab.resize(width, 800)
-      button = tab.bounding_box("Use this pattern")
-      (button.x, button.y - tab.bounding_box(css(".console")).y)
+      boxes_on_page(tab, "Use this pattern")[0]
     }))
   }
 
@@ -137,7 +138,7 @@ test "taking a suggestion at each warning starts the five minutes again, and can
 
   expect warned_at.join(" ") == "07:10 07:15 07:20 07:25 07:36 07:44 07:49 07:54 07:59"
   wait(1s)
-  expect text_of(tab, ".report h2") == "The longest wait was 17m 24s"
+  expect reported_wait(tab) == "17m 24s"
   expect text_of(tab, ".report .best") == "Your best: 17m 24s"
 }
 

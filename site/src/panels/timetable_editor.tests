@@ -1,7 +1,7 @@
 import test_tabs { BrowserTab, css, role }
 import ../helpers {
-  add_row, cabins_on_each_line, saved_timetable, choose, eight_open, move_row, my_five, my_plan,
-  open_console, row_text, set_row, shown_pattern, shown_rows, text_of, write_my_plan,
+  add_row, cabins_on_each_line, choose, eight_open, move_row, my_five, my_plan, open_console,
+  row_text, row_times, saved_timetable, set_row, shown_pattern, shown_rows, write_my_plan,
 }
 
 with test_tabs
@@ -68,10 +68,10 @@ test "each morning has its own timetable, and a half-typed time isn't taken to a
   add_row(tab, "07:10")
   add_row(tab, "07:10")
   choose(tab, :market)
-  expect text_of(tab, ".rows time") == "07:00" and tab.count(css(".time-form")) == 0
+  expect row_times(tab) == "07:00" and tab.count(css(".time-form")) == 0
   add_row(tab, "07:20")
   choose(tab, :ordinary)
-  expect text_of(tab, ".rows time") == "07:00 | 07:10"
+  expect row_times(tab) == "07:00 | 07:10"
 }
 
 test "rows can be added, edited, moved and removed by keyboard, and the focus follows them" {
@@ -96,7 +96,7 @@ test "rows can be added, edited, moved and removed by keyboard, and the focus fo
   tab.press_in("Remove the 07:20 row", "enter")
   expect tab.is_focused("Move the 07:30 row")
   for key in ["tab", "enter"] { tab.press(key) }
-  expect tab.is_focused("Add a row") and text_of(tab, ".rows time") == "07:00"
+  expect tab.is_focused("Add a row") and row_times(tab) == "07:00"
   for key in ["enter", "escape"] { tab.press(key) }
   expect tab.is_focused("Add a row")
 }
@@ -107,7 +107,9 @@ test "sixty full rows fit any screen, and leave my pattern where it was" {
   widths = [320, 390, 800, 1280]
   gaps = widths.map(width => gap_below_diagram(tab, width))
   every_minute = List.filled_by(60, minutes => minutes * 60)
-  tab.store(:local, "timetable-ordinary", saved_timetable(every_minute, List.filled(12, "mirador")))
+  tab.store(:local, "timetable-ordinary", saved_timetable(every_minute, [
+    List.filled(12, "mirador"),
+  ]))
   tab.reload()
   tab.press("t")
   tab.click("Rehearse")
