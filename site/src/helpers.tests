@@ -37,7 +37,7 @@ pub fn text_of(tab: BrowserTab, selector: Str) -> Text { tab.texts(css(selector)
 
 pub fn choose(tab: BrowserTab, morning: Morning) {
   tab.click(css(".morning"))
-  tab.click(morning.label)
+  tab.click(css("[aria-label='{morning.label}']"))
 }
 
 pub fn shown_pattern(tab: BrowserTab) -> List<Text> { tab.texts(css(".pattern .cabins small")) }
@@ -91,9 +91,9 @@ pub fn set_row(tab: BrowserTab, time: Str, cabins: [Text]) {
   }
 }
 
-// These three are for either question about replacing a timetable.
 pub fn is_asking(tab: BrowserTab) -> Bool { tab.count(css("dialog.confirm")) == 1 }
 
+// These answer either question about replacing a timetable.
 pub fn agree(tab: BrowserTab) { tab.click(css("dialog.confirm button", text: "Replace it")) }
 
 pub fn decline(tab: BrowserTab) { tab.click(css("dialog.confirm button", text: "Cancel")) }

@@ -1,7 +1,7 @@
 import test_tabs { BrowserTab, css, open_tab }
 import ./helpers {
-  add_row, choose, my_five, open_console, row_times, run_until, set_my_five, shown_pattern,
-  speed_up, text_of,
+  add_row, choose, eight_open, my_five, open_console, row_times, run_until, set_my_five,
+  shown_pattern, speed_up, text_of,
 }
 
 with test_tabs
@@ -100,6 +100,20 @@ test "a saved setup is read by its names" {
 
   // That one is from before there were timetables.
   expect not tab.is_checked("Follow timetable")
+}
+
+test "a saved setup with the timetable on opens following it, with my pattern behind it" {
+  tab = open_console()
+  tab.store(
+    :local,
+    "setup",
+    `{"morning":"market","own_pattern":{"cabins":["wayra","qhatu"]},"is_following":false,"follows_timetable":true}`,
+  )
+  tab.reload()
+  expect shown_setup(tab) == ("Market day", eight_open, false)
+    and tab.is_checked("Follow timetable")
+  tab.press("t")
+  expect shown_pattern(tab) == ["Open", "Qhatu"]
 }
 
 test "a reload keeps the timetable's switch, under the autopilot too, and my pattern behind it" {

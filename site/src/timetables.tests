@@ -1,10 +1,6 @@
 import json
 import test_tabs { BrowserTab, css, role, wait }
-import ./helpers {
-  add_row, agree, choose, decline, eight_open, is_asking, keep_as_timetable, move_row, my_five,
-  my_plan, open_console, row_text, row_times, run_until, saved_timetable, set_row, shown_rows,
-  text_of, write_my_plan,
-}
+import ./helpers { add_row, agree, choose, decline, eight_open, is_asking, keep_as_timetable, move_row, my_five, my_plan, open_console, row_text, row_times, run_until, saved_timetable, set_my_five, set_row, shown_rows, text_of, write_my_plan }
 
 with test_tabs
 
@@ -97,6 +93,16 @@ test "a saved timetable that can't be read or isn't valid starts afresh, and cos
     and text_of(tab, ".best") == "Your best: 15m 00s"
 }
 
+test "with storage full a new row is listed, and the page says that it isn't saved" {
+  tab = open_console()
+  tab.set_storage_full(true)
+  add_row(tab, "07:10")
+  expect row_times(tab) == "07:00 | 07:10"
+  expect tab.screen().contains("Your changes couldn't be saved on this device.")
+  tab.reload()
+  expect row_times(tab) == "07:00"
+}
+
 test "an older tab asks once before it replaces the rows that another has saved" {
   set_time_limit(120s)
   (newer, older) = (open_console(), open_console())
@@ -115,6 +121,22 @@ test "an older tab asks once before it replaces the rows that another has saved"
   expect not is_asking(older)
   newer.reload()
   expect shown_rows(newer) == [row_text("07:00 Mirador Mirador", eight_open[..6])]
+}
+
+test "a yes covers what another tab saves while the question is open, and that tab then asks" {
+  set_time_limit(120s)
+  (first, second) = (open_console(), open_console())
+  add_row(first, "07:10")
+  second.click("Cabin 1 at 07:00: Open")
+  add_row(first, "07:20")
+  agree(second)
+  expect not is_asking(second)
+  first.click("Cabin 2 at 07:00: Open")
+  expect is_asking(first)
+  decline(first)
+  expect shown_rows(first) == ["07:00", "07:10", "07:20"].map(time => row_text(time, eight_open))
+  first.reload()
+  expect shown_rows(first) == [row_text("07:00 Mirador", eight_open[..7])]
 }
 
 test "the question pauses the line, and isn't asked of a refused edit or another morning" {
@@ -197,6 +219,21 @@ test "keeping a morning over another tab's rows asks only its own question" {
   add_row(tab, "07:20")
   tab.reload()
   expect row_times(tab) == "07:00 | 07:20"
+}
+
+test "a tab asks before it replaces a morning that another tab has kept" {
+  set_time_limit(120s)
+  (keeper, editor) = (open_console(), open_console())
+  add_row(editor, "07:10")
+  set_my_five(keeper)
+  run_until(keeper, "08:00")
+  keep_as_timetable(keeper)
+  add_row(editor, "07:20")
+  expect is_asking(editor)
+  decline(editor)
+  expect row_times(editor) == "07:00 | 07:10"
+  editor.reload()
+  expect shown_rows(editor) == [row_text("07:00", my_five)]
 }
 
 test "the question works by keyboard, starts on Cancel, and leaves the focus with the rows" {

@@ -1,7 +1,7 @@
 import test_tabs { BrowserTab, becomes_true, css, role, wait }
 import ../helpers {
-  choose, eight_open, my_five, open_console, rehearsed, reported, reported_wait, row_text,
-  run_until, set_my_five, shown_rows, text_of,
+  choose, eight_open, longest_by_station, my_five, open_console, rehearsed, reported, reported_wait,
+  row_text, run_until, set_my_five, shown_rows, text_of,
 }
 import ../rules/pattern { Pattern }
 
@@ -43,6 +43,34 @@ test "the report gives the morning's figures, and leads on to the next" {
   tab.click("Next: August winds")
   expect text_of(tab, ".morning") == "August winds" and tab.is_visible("Start the rush")
   expect not tab.is_visible(role(:dialog))
+}
+
+test "the last morning's report leads back to the first" {
+  set_time_limit(120s)
+  tab = open_console()
+  choose(tab, :worst)
+  run_until(tab, "08:00")
+  expect reported(tab)[..2] == ["37m 55s", "321"]
+  expect text_of(tab, ".verdict")
+    == "That's the same as with no empty cabins, and 14m 01s longer than on autopilot."
+  tab.click("Next: An ordinary Tuesday")
+  expect text_of(tab, ".morning") == "An ordinary Tuesday" and text_of(tab, ".clock") == "07:00"
+}
+
+test "the report compares my result with the other two, and sorts its stations by a heading" {
+  set_time_limit(120s)
+  tab = open_console()
+  set_my_five(tab)
+  run_until(tab, "08:00")
+  expect reported_wait(tab) == "18m 40s"
+  expect text_of(tab, ".verdict")
+    == "That's 15m 06s shorter than with no empty cabins, and 1m 52s longer than on autopilot."
+  tab.click("Longest")
+  expect text_of(tab, ".report tbody strong") == "Mirador | Qhatu | Gradas | Alto Wayra"
+  expect longest_by_station(tab) == "2m 20s | 6m 30s | 17m 38s | 18m 40s"
+  tab.click("Longest")
+  expect text_of(tab, ".report tbody strong") == "Alto Wayra | Gradas | Qhatu | Mirador"
+  expect longest_by_station(tab) == "18m 40s | 17m 38s | 6m 30s | 2m 20s"
 }
 
 test "the report counts the cabins that I reserved, and the seats that went unused" {
