@@ -102,6 +102,18 @@ test "a saved setup is read by its names" {
   expect not tab.is_checked("Follow timetable")
 }
 
+test "a setup is saved by the same names, with no time for a suggestion that I took" {
+  tab = open_console()
+  tab.click("Crowd")
+  tab.press("s")
+  tab.press("a")
+  cabins = `["wayra","qhatu","wayra","wayra","wayra","qhatu","wayra","wayra","qhatu","wayra"]`
+  expect tab.stored(:local, "setup")
+    == `{"morning":"ordinary","own_pattern":{"cabins":`
+      + cabins
+      + `},"is_following":true,"follows_timetable":false}`
+}
+
 test "a saved setup with the timetable on opens following it, with my pattern behind it" {
   tab = open_console()
   tab.store(

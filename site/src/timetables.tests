@@ -1,6 +1,10 @@
 import json
 import test_tabs { BrowserTab, css, role, wait }
-import ./helpers { add_row, agree, choose, decline, eight_open, is_asking, keep_as_timetable, move_row, my_five, my_plan, open_console, row_text, row_times, run_until, saved_timetable, set_my_five, set_row, shown_rows, text_of, write_my_plan }
+import ./helpers {
+  add_row, agree, choose, decline, eight_open, is_asking, keep_as_timetable, move_row, my_five,
+  my_plan, open_console, row_text, row_times, run_until, saved_timetable, set_my_five, set_row,
+  shown_rows, text_of, write_my_plan,
+}
 
 with test_tabs
 
@@ -206,6 +210,14 @@ test "an edit is saved over a damaged timetable, even if it gives the rows that 
   add_row(tab, "07:10")
   tab.reload()
   expect row_times(tab) == "07:00 | 07:10"
+}
+
+test "an edit is saved over a damaged timetable, even if it gives a first visit's rows" {
+  tab = open_console()
+  add_row(tab, "07:10")
+  tab.store(:local, "timetable-ordinary", each("nonsense", "null"), is_heard: each(true, false))
+  tab.click("Remove the 07:10 row")
+  expect tab.stored(:local, "timetable-ordinary") == saved_timetable([0], [List.filled(8, "wayra")])
 }
 
 test "keeping a morning over another tab's rows asks only its own question" {

@@ -241,3 +241,19 @@ test "the mouse, a drag that starts sideways and a pinch still move the picture 
 
   expect scrolled(tab) == before and framing(tab)[1] <= -20.0
 }
+
+test "an interrupted drag is undone, along with its counting as set by hand, but a pinch stays" {
+  set_time_limit(120s)
+  tab = open_at(390, 800, has_touch: true)
+  diagram = css(".diagram")
+  fresh = framing(tab)
+  is_pinch = each(false, true)
+  tab.finger_down(diagram, 250.0, 100.0)
+  if is_pinch { tab.finger_down(diagram, 300.0, 100.0, finger: 2) }
+  tab.finger_move(diagram, 200.0, 100.0)
+  moved = framing(tab)
+  tab.cancel_touch()
+  expect moved != fresh and framing(tab) == if is_pinch { moved } else { fresh }
+  tab.resize(800, 390)
+  expect (framing(tab) == framing(open_at(800, 390))) == not is_pinch
+}
