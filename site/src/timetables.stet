@@ -5,25 +5,41 @@ import ./rules/mornings { Morning }
 import ./rules/shift { Shift }
 import ./rules/timetable { Timetable }
 
-// Each has a key of its own, so that saving or losing one leaves the others alone.
-live saved_ordinary = storage.slot("timetable-ordinary", Timetable())
-live saved_windy = storage.slot("timetable-windy", Timetable())
-live saved_market = storage.slot("timetable-market", Timetable())
-live saved_worst = storage.slot("timetable-worst", Timetable())
+// Each has a key of its own, so that saving or losing one leaves the others alone. They're
+// constants so that Stet stops any change that would lose one.
+const ordinary_key = "timetable-ordinary"
+const windy_key = "timetable-windy"
+const market_key = "timetable-market"
+const worst_key = "timetable-worst"
 
-fn key_of(morning: Morning) -> Text { "timetable-{morning.name}" }
+table key_of(morning: Morning) -> Str {
+  :ordinary => ordinary_key
+  :windy    => windy_key
+  :market   => market_key
+  :worst    => worst_key
+}
+
+// Every save goes through a slot, because a slot tells the controller if it fails.
+live ordinary_slot = storage.slot(ordinary_key, none, from_text: read_for_slot)
+live windy_slot = storage.slot(windy_key, none, from_text: read_for_slot)
+live market_slot = storage.slot(market_key, none, from_text: read_for_slot)
+live worst_slot = storage.slot(worst_key, none, from_text: read_for_slot)
+
+// A slot takes damaged text as "no timetable". If it refused that text, it would go on holding its
+// old rows, and wouldn't write those same rows over the damage.
+fn read_for_slot(text: Str) -> Timetable?? { some(json.try_decode<Timetable>(text)) }
+
+// This is none if nothing valid is saved. It can't ask a slot, since after a save has failed, that
+// holds the unsaved rows and doesn't hear other tabs.
+fn last_saved(morning: Morning) -> Timetable? {
+  json.try_decode<Timetable>(try Storage.get(:local, key_of(morning)))
+}
 
 // What was saved when this tab loaded each timetable or last saved it.
 var last_seen = Morning.all.map(morning => last_saved(morning))
 
-// These don't follow what other tabs save.
+// These don't change when other tabs save.
 var timetables = @last_seen.map(saved => saved else Timetable())
-
-// This is none if nothing valid is saved. It doesn't ask a slot, which goes on holding its own
-// value after a save that failed, or once what's saved is damaged.
-fn last_saved(morning: Morning) -> Timetable? {
-  json.try_decode<Timetable>(try Storage.get(:local, key_of(morning)))
-}
 
 pub fn is_changed_elsewhere(morning: Morning) -> Bool {
   saved = last_saved(morning) else return false
@@ -43,16 +59,12 @@ pub fn keep(shift: Shift) {
 // Claims in app.stet say who may call this, and when.
 pub fn set(morning: Morning, timetable: Timetable) {
   @timetables[Int(morning)] = timetable
+  saved = some(copy timetable)
   match morning {
-    :ordinary => @saved_ordinary.set(timetable)
-    :windy => @saved_windy.set(timetable)
-    :market => @saved_market.set(timetable)
-    :worst => @saved_worst.set(timetable)
-  }
-
-  // A slot doesn't write a value that it already holds, even over damaged text.
-  if last_saved(morning) is none {
-    _ = Storage.set(:local, key_of(morning), json.encode(timetable))
+    :ordinary => @ordinary_slot.set(saved)
+    :windy => @windy_slot.set(saved)
+    :market => @market_slot.set(saved)
+    :worst => @worst_slot.set(saved)
   }
 
   @last_seen[Int(morning)] = last_saved(morning)
