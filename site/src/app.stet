@@ -20,6 +20,7 @@ import ./rules/best_waits { keep_best }
 import ./rules/line { Line }
 import ./rules/shift { Shift }
 import ./setup
+import ./timetable_edits
 import ./timetables
 
 // Whatever the page does, a rider who enters one of a shift's three lines enters them all.
@@ -37,7 +38,7 @@ claim never uses Shift.tick except [Shift.new, Shift.tick_as]
 claim never uses keep_best except [bests.save]
 
 // A timetable changes only by an edit to its rows, or by keeping a morning once that's confirmed.
-claim never uses timetables.set except [console.edit_rows, timetables.keep]
+claim never uses timetables.set except [timetable_edits.edit_rows, timetables.keep]
 claim before timetables.keep(_) { dialog.confirm returned true }
 
 // Rows that another tab has saved are replaced only after a yes, and there's no other way to save.

@@ -1,12 +1,10 @@
 // What the page knows, and everything that the controller can do to it.
-import widgets/dialog
 import ./bests
 import ./rules/choice { Choice }
 import ./rules/mornings { Morning }
 import ./rules/pattern { Change }
 import ./rules/shift { Shift, Trouble }
 import ./rules/stations { Midway }
-import ./rules/timetable { Timetable }
 import ./setup { Setup }
 import ./timetables
 
@@ -89,43 +87,6 @@ pub fn take_suggestion() {
 pub fn set_autopilot(is_on: Bool) { @choice.set_autopilot(is_on) }
 
 pub fn follow_timetable(is_on: Bool) { @choice.follow_timetable(is_on) }
-
-pub fn add_row(time: Int) -> Bool { await edit_rows(it => it.add(time)) }
-
-pub fn retime_row(at: Int, time: Int) -> Bool { await edit_rows(it => it.retime(at, time)) }
-
-pub fn remove_row(at: Int) -> Bool { await edit_rows(it => it.remove(at)) }
-
-pub action edit_row(at: Int, change: Change) {
-  skip if running
-
-  _ = await edit_rows(it => it.edit_pattern(at, change))
-}
-
-// Returns false if the edit would replace another tab's rows, and the controller cancels it.
-fn edit_rows<E>(change: fn(edit Timetable) fails E) -> Bool fails E {
-  chosen = @morning
-  var edited = copy @timetable
-  change(edit edited)
-  if edited == @timetable { return true }
-  if timetables.is_changed_elsewhere(chosen) {
-    pause()
-    detail = "Another tab has saved different rows for “{chosen.label}”, and this edit would "
-      + "replace them. A reload gets the other tab's rows, if you cancel."
-    if not await dialog.confirm(
-      "Replace another tab's timetable?",
-      detail: detail,
-      accept: "Replace it",
-      decline: "Cancel",
-      is_destructive: true,
-    ) {
-      return false
-    }
-  }
-
-  timetables.set(chosen, edited)
-  true
-}
 
 live current_setup = Setup {
   morning: @shift.morning,

@@ -8,7 +8,7 @@ import ../rules/mornings { Morning }
 import ../rules/score { worst_wait }
 import ../rules/shift { Shift }
 import ../rules/stations { Station, origins }
-import ../timetables
+import ../timetable_edits
 import ./morning_picker { Best }
 
 data Row { station: Station, riders: Int, average: Int, longest: Int, unreserved: Int }
@@ -64,7 +64,7 @@ pub view Report(shift: Shift, ignores_clicks: Bool, on.close, on.begin: Morning)
           "You used the autopilot, so this morning doesn't count toward your best."
         </small>
       }
-      if not shift.has_used_autopilot { <KeepButton shift={shift}/> }
+      if not shift.has_used_autopilot { <KeepButton/> }
       <footer class="row">
         <button class="ghost" on.click={on.close()}>"Look at the line"</button>
         <button on.click={on.begin(next)}>"Next: {next.label}"</button>
@@ -74,23 +74,13 @@ pub view Report(shift: Shift, ignores_clicks: Bool, on.close, on.begin: Morning)
   </dialog.Dialog>
 }
 
-view KeepButton(shift: Shift) {
+view KeepButton() {
   var is_kept = false
 
   action ask_to_keep() {
     skip if running
 
-    detail = "It replaces the timetable for “{shift.morning.label}” with the patterns that you ran."
-    if await dialog.confirm(
-      "Keep this morning as its timetable?",
-      detail: detail,
-      accept: "Replace it",
-      decline: "Cancel",
-      is_destructive: true,
-    ) {
-      timetables.keep(shift)
-      @is_kept = true
-    }
+    if await timetable_edits.keep_morning() { @is_kept = true }
   }
 
   <div class="row">

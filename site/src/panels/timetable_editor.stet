@@ -3,6 +3,7 @@ import icons { Icon }
 import ../console
 import ../rules/clock { read_time, time_text }
 import ../rules/timetable { Refusal, Row, Start }
+import ../timetable_edits
 import ./pattern_editor { CabinButtons, PatternButtons, ShutOutWarning }
 import ./rehearsal { Rehearsal }
 
@@ -77,7 +78,7 @@ view RowEditor(at: Int, row: Row, on.retime) {
   time = time_text(row.from)
 
   fn remove() {
-    if await console.remove_row(at) { focus_on(console.timetable.rows.get(at)?.from) }
+    if await timetable_edits.remove(at) { focus_on(console.timetable.rows.get(at)?.from) }
   }
 
   <div class="start">
@@ -102,9 +103,17 @@ view RowEditor(at: Int, row: Row, on.retime) {
       </button>
     }
   </div>
-  <PatternButtons current={row.pattern} whose=" at {time}" on.change={console.edit_row(at, value)}/>
+  <PatternButtons
+    current={row.pattern}
+    whose=" at {time}"
+    on.change={timetable_edits.edit_pattern(at, value)}
+  />
   <div class="planned">
-    <CabinButtons current={row.pattern} whose=" at {time}" on.change={console.edit_row(at, value)}/>
+    <CabinButtons
+      current={row.pattern}
+      whose=" at {time}"
+      on.change={timetable_edits.edit_pattern(at, value)}
+    />
     <ShutOutWarning current={row.pattern}/>
   </div>
 }
@@ -117,9 +126,9 @@ view TimeForm(label: Str, moving: Int? = none, on.done: Int, on.cancel) {
   fn send() {
     time = read_time(@typed) else fail Refusal.unusable
     is_done = if moving is some(at) {
-      await console.retime_row(at, time)
+      await timetable_edits.retime(at, time)
     } else {
-      await console.add_row(time)
+      await timetable_edits.add(time)
     }
 
     if is_done { on.done(time) }
