@@ -85,11 +85,11 @@ view Page() {
     <div class="panels">
       <TimetableEditor/>
     </div>
-    if console.shows_report {
+    if console.report != :closed {
       <Report
         shift={console.shift}
-        ignores_clicks={console.report_ignores_clicks}
-        on.close={console.show_report(false)}
+        opened_by_itself={console.report == :opened_by_itself}
+        on.close={console.close_report()}
         on.begin={console.begin(value)}
       />
     }

@@ -11,13 +11,15 @@ import ./timetables
 // Seconds on the line for each second of real time.
 pub const paces = [5, 20, 60]
 
+pub type ReportState = closed | opened_by_itself | opened_by_hand
+
 // The setup as this tab last loaded or saved it. It doesn't follow what other tabs save.
 var kept_setup = setup.last_saved()
 
 pub var shift = Shift(@kept_setup.morning)
 pub var pace = 20
 pub var is_running = false
-pub var shows_report = false
+pub var report = ReportState.closed
 
 pub live morning = @shift.morning
 pub live timetable = timetables.of(@morning)
@@ -50,16 +52,15 @@ pub fn toggle_running() { @is_running = not @is_running and not @shift.is_over()
 
 pub fn pause() { @is_running = false }
 
-pub fn show_report(is_shown: Bool) {
-  hold_off_clicks.stop()
-  @shows_report = is_shown
-}
+pub fn open_report() { @report = :opened_by_hand }
+
+pub fn close_report() { @report = :closed }
 
 pub fn begin(morning: Morning) {
   @shift = Shift(morning)
   @choice.count_as_handmade()
   @part_second = 0.0
-  @shows_report = false
+  close_report()
   pause()
 }
 
@@ -130,15 +131,5 @@ fn advance(seconds: F64) {
 fn finish() {
   pause()
   bests.record(@shift)
-  @shows_report = true
-  hold_off_clicks()
+  @report = :opened_by_itself
 }
-
-// A click just after the report opens by itself was meant for whatever it covered.
-action hold_off_clicks() {
-  restart if running
-
-  await sleep(1s)
-}
-
-pub live report_ignores_clicks = hold_off_clicks.running

@@ -25,7 +25,7 @@ view RunButton() {
 
   <button
     class="primary run"
-    on.click={if is_over { console.show_report(true) } else { console.toggle_running() }}
+    on.click={if is_over { console.open_report() } else { console.toggle_running() }}
   >
     if is_over {
       "See the report"

@@ -14,7 +14,15 @@ import ./morning_picker { Best }
 data Row { station: Station, riders: Int, average: Int, longest: Int, unreserved: Int }
 Row is fields.Fields
 
-pub view Report(shift: Shift, ignores_clicks: Bool, on.close, on.begin: Morning) {
+pub view Report(shift: Shift, opened_by_itself: Bool, on.close, on.begin: Morning) {
+  // A click just after the report opens by itself was meant for whatever it covered.
+  var ignores_clicks = opened_by_itself
+
+  task end_first_second {
+    await sleep(1s)
+    @ignores_clicks = false
+  }
+
   // These hear a press before anything in the dialog does, and on its backdrop too.
   fn intercept_clicks(box: HTMLElement) {
     box.on_mousedown(press => intercept(press), capture: true)
@@ -23,7 +31,7 @@ pub view Report(shift: Shift, ignores_clicks: Bool, on.close, on.begin: Morning)
 
   fn intercept(press: MouseEvent) {
     // Enter or the space bar gives a button a click too, but its count is 0.
-    if not ignores_clicks or press.detail == 0 { return }
+    if not @ignores_clicks or press.detail == 0 { return }
     press.prevent_default()
     press.stop_immediate_propagation()
   }
