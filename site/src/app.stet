@@ -16,6 +16,7 @@ import ./panels/scoreboard { Scoreboard }
 import ./panels/suggestion { Suggestion }
 import ./panels/timetable_editor { TimetableEditor }
 import ./panels/waits { Waits }
+import ./playback
 import ./rules/best_waits { keep_best }
 import ./rules/line { Line }
 import ./rules/shift { Shift }
@@ -65,7 +66,7 @@ view Page() {
     }
   >
     <Header/>
-    <Diagram shift={console.shift} part_second={console.part_second}/>
+    <Diagram shift={console.shift} part_second={playback.part_second}/>
     <Waits line={console.shift.line} now={console.shift.now}/>
     <div class="panels">
       <PatternEditor/>
@@ -85,12 +86,12 @@ view Page() {
     <div class="panels">
       <TimetableEditor/>
     </div>
-    if console.report != :closed {
+    if playback.report != :closed {
       <Report
         shift={console.shift}
-        opened_by_itself={console.report == :opened_by_itself}
-        on.close={console.close_report()}
-        on.begin={console.begin(value)}
+        opened_by_itself={playback.report == :opened_by_itself}
+        on.close={playback.close_report()}
+        on.begin={playback.begin(value)}
       />
     }
     if @shows_help { <Help on.close={@shows_help = false}/> }
@@ -121,13 +122,13 @@ view Header() {
 
 fn perform(chosen: Action) {
   match chosen {
-    :run => console.toggle_running()
+    :run => playback.toggle_running()
     :take_suggestion => console.take_suggestion()
     :autopilot => console.set_autopilot(not console.is_on_autopilot)
     :timetable => console.follow_timetable(not console.follows_timetable)
     :open_all => console.edit_pattern(:open_all)
     :help => {
-      console.pause()
+      playback.pause()
       @shows_help = true
     }
   }

@@ -7,21 +7,6 @@ import ./rules/stations { origins }
 
 with test_tabs
 
-test "the clock runs at the chosen pace, and only when it's told to" {
-  tab = open_console()
-  wait(5s)
-  expect text_of(tab, ".clock") == "07:00"
-  tab.click("Start the rush")
-  wait(3.5s)
-  expect text_of(tab, ".clock") == "07:03"
-  tab.click("Pause")
-  wait(5s)
-  tab.click("20×")
-  tab.click("Resume")
-  wait(6s)
-  expect text_of(tab, ".clock") == "07:05"
-}
-
 test "the diagram shows each cabin's load, and each station's queue and longest wait" {
   tab = open_console()
   run_until(tab, "07:20")

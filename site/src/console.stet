@@ -1,5 +1,4 @@
-// What the page knows, and everything that the controller can do to it.
-import ./bests
+// The morning that's being played, how the controller has chosen to run it, and their controls.
 import ./rules/choice { Choice }
 import ./rules/mornings { Morning }
 import ./rules/pattern { Change }
@@ -8,18 +7,10 @@ import ./rules/stations { Midway }
 import ./setup { Setup }
 import ./timetables
 
-// Seconds on the line for each second of real time.
-pub const paces = [5, 20, 60]
-
-pub type ReportState = closed | opened_by_itself | opened_by_hand
-
 // The setup as this tab last loaded or saved it. It doesn't follow what other tabs save.
 var kept_setup = setup.last_saved()
 
 pub var shift = Shift(@kept_setup.morning)
-pub var pace = 20
-pub var is_running = false
-pub var report = ReportState.closed
 
 pub live morning = @shift.morning
 pub live timetable = timetables.of(@morning)
@@ -43,26 +34,13 @@ pub live start_of_row_in_force = if @follows_timetable and not @is_on_autopilot 
 
 pub live taken_at_if_stale = @choice.taken_at_if_stale(@shift.suggestion, @shift.now)
 
-// How much of the next second has gone by, from 0 to 1.
-pub var part_second = 0.0
-
-pub fn set_pace(chosen: Int) { @pace = chosen }
-
-pub fn toggle_running() { @is_running = not @is_running and not @shift.is_over() }
-
-pub fn pause() { @is_running = false }
-
-pub fn open_report() { @report = :opened_by_hand }
-
-pub fn close_report() { @report = :closed }
-
-pub fn begin(morning: Morning) {
+// This and `tick` are for playback.stet, which keeps its clock in step with them.
+pub fn replace_shift(morning: Morning) {
   @shift = Shift(morning)
   @choice.count_as_handmade()
-  @part_second = 0.0
-  close_report()
-  pause()
 }
+
+pub fn tick() { @shift.tick_as(@choice, @timetable) }
 
 pub fn cause(trouble: Trouble) { @shift.cause(trouble) }
 
@@ -103,33 +81,4 @@ task keep_setup {
   if @current_setup == @kept_setup { return }
   @kept_setup = @current_setup
   setup.save(@kept_setup)
-}
-
-task keep_time {
-  run while @is_running
-
-  var last_frame = await Window.next_frame()
-  loop {
-    frame = await Window.next_frame()
-
-    // A hidden tab gets no frames, and the morning shouldn't go by unseen.
-    advance(min(frame - last_frame, 250.0) * F64(@pace) / 1000.0)
-    last_frame = frame
-  }
-}
-
-fn advance(seconds: F64) {
-  @part_second += seconds
-  while @part_second >= 1.0 {
-    @part_second -= 1.0
-    @shift.tick_as(@choice, @timetable)
-  }
-
-  if @shift.is_over() { finish() }
-}
-
-fn finish() {
-  pause()
-  bests.record(@shift)
-  @report = :opened_by_itself
 }

@@ -37,17 +37,6 @@ test "the page shows the controller's line, and not one that it's compared with"
   expect tab.count(css(".cabin circle")) == own.riding()
 }
 
-test "the morning doesn't go by in a hidden tab" {
-  tab = open_console()
-  tab.click("Start the rush")
-  wait(1s)
-  tab.hide()
-  wait(30s)
-  tab.show()
-  wait(1.5s)
-  expect text_of(tab, ".clock") == "07:02"
-}
-
 test "pressing A twice leaves my pattern as it was" {
   tab = open_console()
   set_my_five(tab)

@@ -2,6 +2,7 @@
 // function that returns a Bool returns false if the controller cancels.
 import widgets/dialog
 import ./console
+import ./playback
 import ./rules/pattern { Change }
 import ./rules/timetable { Timetable }
 import ./timetables
@@ -25,7 +26,7 @@ fn edit_rows<E>(change: fn(edit Timetable) fails E) -> Bool fails E {
   change(edit edited)
   if edited == console.timetable { return true }
   if timetables.is_changed_elsewhere(morning) {
-    console.pause()
+    playback.pause()
     detail = "Another tab has saved different rows for “{morning.label}”, and this edit would "
       + "replace them. A reload gets the other tab's rows, if you cancel."
     if not await may_replace("Replace another tab's timetable?", detail) { return false }

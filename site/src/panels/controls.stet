@@ -1,6 +1,7 @@
 // The clock, and the buttons that run it.
 import icons { Icon }
 import ../console
+import ../playback
 import ../rules/clock { time_text }
 import ./morning_picker { MorningPicker }
 
@@ -10,8 +11,8 @@ pub view Controls() {
     <time class="clock">{time_text(console.shift.now)}</time>
     <RunButton/>
     <div class="segmented" role="group" aria-label="Pace">
-      for pace in console.paces {
-        <button aria-pressed={pace == console.pace} on.click={console.set_pace(pace)}>
+      for pace in playback.paces {
+        <button aria-pressed={pace == playback.pace} on.click={playback.set_pace(pace)}>
           "{pace}×"
         </button>
       }
@@ -25,13 +26,13 @@ view RunButton() {
 
   <button
     class="primary run"
-    on.click={if is_over { console.open_report() } else { console.toggle_running() }}
+    on.click={if is_over { playback.open_report() } else { playback.toggle_running() }}
   >
     if is_over {
       "See the report"
     } else {
-      <Icon name={if console.is_running { icons.pause } else { icons.play }}/>
-      {run_label(console.is_running, console.shift.has_begun())}
+      <Icon name={if playback.is_running { icons.pause } else { icons.play }}/>
+      {run_label(playback.is_running, console.shift.has_begun())}
     }
   </button>
 }

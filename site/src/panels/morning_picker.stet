@@ -4,6 +4,7 @@ import widgets/dialog
 import widgets/menus
 import ../bests
 import ../console
+import ../playback
 import ../rules/clock { time_text, wait_text }
 import ../rules/mornings { Morning }
 
@@ -50,7 +51,7 @@ pub view Best(morning: Morning) {
 pub action ask_to_begin(morning: Morning) {
   skip if running
 
-  console.pause()
+  playback.pause()
   if console.shift.has_begun() and not console.shift.is_over() {
     detail = "You've got as far as {time_text(console.shift.now)}. Your pattern will be kept."
     if not await dialog.confirm(
@@ -63,5 +64,5 @@ pub action ask_to_begin(morning: Morning) {
     }
   }
 
-  console.begin(morning)
+  playback.begin(morning)
 }
