@@ -4,22 +4,15 @@ import ./rules/mornings { Morning }
 import ./rules/pattern { Change }
 import ./rules/shift { Shift, Trouble }
 import ./rules/stations { Midway }
-import ./setup { Setup }
+import ./setup
 import ./timetables
 
-// The setup as this tab last loaded or saved it. It doesn't follow what other tabs save.
-var kept_setup = setup.last_saved()
-
-pub var shift = Shift(@kept_setup.morning)
+pub var shift = Shift(setup.kept_morning())
+var choice = setup.kept_choice()
 
 pub live morning = @shift.morning
 pub live timetable = timetables.of(@morning)
-
-var choice = Choice(
-  @kept_setup.own_pattern,
-  is_on_autopilot: @kept_setup.is_on_autopilot,
-  follows_timetable: @kept_setup.follows_timetable,
-)
+live setup_keeper = setup.keeper(@morning, @choice)
 
 pub live is_on_autopilot = @choice.is_on_autopilot
 pub live follows_timetable = @choice.follows_timetable
@@ -66,19 +59,3 @@ pub fn take_suggestion() {
 pub fn set_autopilot(is_on: Bool) { @choice.set_autopilot(is_on) }
 
 pub fn follow_timetable(is_on: Bool) { @choice.follow_timetable(is_on) }
-
-live current_setup = Setup {
-  morning: @shift.morning,
-  own_pattern: @choice.own,
-  is_on_autopilot: @is_on_autopilot,
-  follows_timetable: @follows_timetable,
-}
-
-task keep_setup {
-  restart on @current_setup
-
-  // Only a change is saved, so a tab that's just opening never replaces another's setup.
-  if @current_setup == @kept_setup { return }
-  @kept_setup = @current_setup
-  setup.save(@kept_setup)
-}

@@ -1,22 +1,42 @@
 // What this browser keeps of the console for the next time that the page loads.
+import format { Flat }
 import json { Json }
 import storage
+import ./rules/choice { Choice }
 import ./rules/mornings { Morning }
-import ./rules/pattern { Pattern, all_open }
+import ./rules/pattern { all_open }
 
-pub data Setup {
-  morning: Morning,
-  own_pattern: Pattern,
-  is_on_autopilot: Bool,
-  follows_timetable: Bool = false,
+// The choice's fields are saved beside the morning's, and not inside a field of their own.
+data Setup { morning: Morning, choice: Flat<Choice> }
+Setup is Json
+
+// The time that a suggestion was taken isn't saved, so a change to that isn't a change of setup.
+fn Setup.new(morning: Morning, take choice: Choice) -> Setup {
+  choice.count_as_handmade()
+  Setup { morning, choice: Flat(choice) }
 }
 
-Setup is Json { is_on_autopilot as "is_following" }
+live slot = storage.slot("setup", Setup(:ordinary, Choice(all_open)))
 
-const first_visit = Setup { morning: :ordinary, own_pattern: all_open, is_on_autopilot: false }
+// The setup as this tab last loaded or saved it. It doesn't change when other tabs save.
+var kept = @slot.value
 
-live saved = storage.slot("setup", first_visit)
+pub fn kept_morning() -> Morning { @kept.morning }
 
-pub fn last_saved() -> Setup { @saved.value }
+pub fn kept_choice() -> Choice { @kept.choice.value }
 
-pub fn save(setup: Setup) { @saved.set(setup) }
+// Saves the setup whenever it changes.
+pub helper keeper(morning: Morning, choice: Choice) {
+  task keep {
+    restart on morning, choice
+
+    save(Setup(morning, choice))
+  }
+}
+
+// Only a change is saved, so a tab that's just opening never replaces another's setup.
+fn save(setup: Setup) {
+  if setup == @kept { return }
+  @kept = setup
+  @slot.set(setup)
+}

@@ -1,5 +1,6 @@
 // How the controller has chosen to run their line: by their own pattern, by timetable or on
 // autopilot.
+import json { Json }
 import ./clock { minute }
 import ./pattern { Pattern }
 
@@ -9,9 +10,18 @@ pub type Choice {
   pub readonly own: Pattern,
   pub readonly is_on_autopilot: Bool,
   // This stays on while the autopilot overrides it.
-  pub readonly follows_timetable: Bool,
+  // A setup that was saved before there were timetables doesn't have it.
+  pub readonly follows_timetable: Bool = false,
   // When their own pattern was taken from a suggestion, or none if it counts as made by hand.
   taken_at: Int? = none,
+}
+
+// These names are in people's browsers, so they have to stay. "is_following" is from before there
+// were timetables, when it meant following the suggestions, which is what the autopilot does.
+pub Choice is Json {
+  own as "own_pattern"
+  is_on_autopilot as "is_following"
+  skip taken_at
 }
 
 pub fn Choice.new(
