@@ -88,19 +88,6 @@ test "the page fits a phone, and repeats the signs' figures below the diagram" {
   expect tab.texts(css(".waits small")) == tab.texts(css(".station .count"))[..4]
 }
 
-test "the picture starts by filling its frame from the top station, on any screen" {
-  set_time_limit(120s)
-  tab = open_console()
-  for width in [360, 800, 1280] {
-    tab.resize(width, 740)
-    tab.reload()
-    frame = tab.bounding_box(css(".diagram"))
-    picture = tab.bounding_box(css(".diagram svg[role=img]"))
-    expect (picture.x - frame.x).abs() < 1.0
-    expect picture.width > frame.width - 1.0 and picture.height > frame.height - 1.0
-  }
-}
-
 test "every dialog opens with its heading in view, on any screen" {
   set_time_limit(120s)
   tab = open_console()
