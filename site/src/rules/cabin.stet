@@ -1,4 +1,5 @@
 // Who may get into a cabin, and who gets out.
+import ./promised
 import ./stations { Station }
 
 pub const seats = 10
@@ -8,7 +9,7 @@ pub data Rider { from: Station, to: Station, joined: Int, uses_wheelchair: Bool 
   where from.is_above(to)
 
 pub type Cabin { pub readonly riders: List<Rider> = [], pub readonly reserved_for: Station? = none }
-  claim @riders.size <= 10
+  claim @riders.size <= promised.seats
   // A cabin that's reserved for a station has nobody who would still be aboard there.
   claim if @reserved_for is some(station) {
     every rider in @riders { rider.to.meters <= station.meters }
@@ -78,7 +79,7 @@ pub fn Cabin.board(edit self, edit queue: List<Rider>) -> List<Rider> {
   claim is_permutation(old queue, result + queue)
 
   // Nobody watches a seat go by that they could have had.
-  claim @riders.size == 10 or every rider in queue { not allows(@reserved_for, rider) }
+  claim @riders.size == promised.seats or every rider in queue { not allows(@reserved_for, rider) }
 
   var boarded = List<Rider>(), left_behind = List<Rider>()
   for rider in queue {

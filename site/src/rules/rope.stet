@@ -1,5 +1,6 @@
 // The rope is one loop, which runs down the hill and back up. A cabin has no position of its own,
 // only a place on the rope, so there's no way for one to move without the rest.
+import ./promised
 import ./stations { Station }
 
 pub const cabin_count = 48
@@ -39,8 +40,10 @@ pub fn Rope.position(self, cabin: CabinNumber) -> Int {
   (@meters_run + cabin * spacing) % length
 }
 
-// The same for claims. It can't overflow, and takes its figures from README.md and not the code.
-pub spec fn Rope.place(self, cabin: Int) -> Int { (@meters_run + cabin * 60) % 2880 }
+// The same for claims. It can't overflow, and goes by the promised figures and not the code's.
+pub spec fn Rope.place(self, cabin: Int) -> Int {
+  (@meters_run + cabin * promised.spacing) % promised.rope_length
+}
 
 pub fn Rope.is_paused(self) -> Bool { @seconds_paused > 0 }
 
@@ -51,7 +54,7 @@ pub fn Rope.departures(self) -> Int { @meters_run / spacing }
 
 // The cabin that came round to the top station last.
 pub fn Rope.last_departed(self) -> CabinNumber {
-  claim @place(result) == @meters_run % 60
+  claim @place(result) == @meters_run % promised.spacing
 
   (-@departures()).floor_mod(cabin_count)
 }
@@ -60,7 +63,7 @@ pub fn Rope.last_departed(self) -> CabinNumber {
 pub fn Rope.next_move(self, wind: Wind) -> Int {
   claim 0 <= result <= wind.speed
   claim (result == 0) == (@seconds_paused > 0)
-  claim result == 0 or result == wind.speed or (@meters_run + result) % 60 == 0
+  claim result == 0 or result == wind.speed or (@meters_run + result) % promised.spacing == 0
 
   if @is_paused() { 0 } else { min(wind.speed, spacing - @meters_run % spacing) }
 }
@@ -89,8 +92,9 @@ pub proof fn keeps_order_and_spacing(rope: Rope, cabin: CabinNumber) {
 
 // When cabins come into the stations, no station is left without one.
 pub proof fn reaches_every_station(rope: Rope, station: Station) {
-  require rope.meters_run % 60 == 0
+  require rope.meters_run % promised.spacing == 0
 
-  spec cabin = (station.meters / 60 - rope.meters_run / 60).floor_mod(cabin_count)
+  spec cabin =
+    (station.meters / promised.spacing - rope.meters_run / promised.spacing).floor_mod(cabin_count)
   claim rope.place(cabin) == station.meters
 }
