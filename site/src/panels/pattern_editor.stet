@@ -103,9 +103,9 @@ fn use_of(station: Station) -> Text {
   if station == :wayra { "Open" } else { station.label }
 }
 
-pub fn summary(plan: Pattern) -> Text {
-  if plan.reserved() == 0 { return "Every cabin is open to riders at the top." }
-  served = midway.filter(station => plan.count_for(station) > 0)
-  shares = served.map(station => "{plan.count_for(station)} for {station.label}")
-  "Reserves {plan.reserved()} in every {plan.cabins.size}: {shares.join(", ")}."
+pub fn summary(pattern: Pattern) -> Text {
+  if pattern.reserved() == 0 { return "Every cabin is open to riders at the top." }
+  served = midway.filter(station => pattern.count_for(station) > 0)
+  shares = served.map(station => "{pattern.count_for(station)} for {station.label}")
+  "Reserves {pattern.reserved()} in every {pattern.cabins.size}: {shares.join(", ")}."
 }

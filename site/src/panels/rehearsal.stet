@@ -5,11 +5,11 @@ import ../rules/rehearsal { Figures, rehearse }
 import ../rules/stations { origins }
 import ../rules/timetable { Timetable }
 
-pub view Rehearsal(morning: Morning, plan: Timetable) {
+pub view Rehearsal(morning: Morning, timetable: Timetable) {
   var figures: Figures? = none
 
   task forget {
-    restart on morning, plan
+    restart on morning, timetable
 
     @figures = none
   }
@@ -17,7 +17,7 @@ pub view Rehearsal(morning: Morning, plan: Timetable) {
   // The labels stay when the figures go, so that the row that's being edited doesn't move.
   <div class="stack rehearsal">
     <div class="row">
-      <button on.click={@figures = rehearse(morning, plan)}>"Rehearse"</button>
+      <button on.click={@figures = rehearse(morning, timetable)}>"Rehearse"</button>
       <small class="muted">"07:00 to 08:00, with no added trouble"</small>
     </div>
     <p class="sr-only" role="status">

@@ -16,9 +16,9 @@ test "the report gives the morning's figures, and leads on to the next" {
   tab.click("Cabin 1: Open")
   run_until(tab, "08:00")
 
-  var same = Shift(:ordinary), plan = Pattern(List.filled(8, origins[0]))
-  plan.cycle(0)
-  while not same.is_over() { same.tick(plan) }
+  var same = Shift(:ordinary), pattern = Pattern(List.filled(8, origins[0]))
+  pattern.cycle(0)
+  while not same.is_over() { same.tick(pattern) }
   own = origins.map(it => same.line.platform(it).worst_wait(same.now)).max() else 0
   expect reported_wait(tab) == wait_text(own)
   expect text_of(tab, ".verdict")

@@ -31,8 +31,8 @@ test "doing nothing scores as no empty cabins does, and the autopilot as the aut
   bar = idle.attribute(css(".scores > :nth-child(2)"), "style") else ""
   expect bar.contains(" {100 * seconds_in(advised) / seconds_in(own)}% ")
 
-  following = open_console()
-  following.click("Autopilot")
-  run_until(following, "07:25")
-  expect following.texts(css(".scores dd")) == [advised, advised, unreserved]
+  on_autopilot = open_console()
+  on_autopilot.click("Autopilot")
+  run_until(on_autopilot, "07:25")
+  expect on_autopilot.texts(css(".scores dd")) == [advised, advised, unreserved]
 }

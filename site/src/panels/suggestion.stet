@@ -1,4 +1,5 @@
-// The pattern that the queues call for, which the controller can take once or keep following.
+// The pattern that the queues call for, which the controller can take once or leave to the
+// autopilot.
 import ../console
 import ../rules/clock { time_text }
 import ./pattern_editor { CabinIcon, summary }

@@ -25,7 +25,9 @@ pub view TimetableEditor() {
       </label>
     </header>
     <div class="sides">
-      <div class="figures"><Rehearsal morning={console.morning} plan={console.timetable}/></div>
+      <div class="figures">
+        <Rehearsal morning={console.morning} timetable={console.timetable}/>
+      </div>
       <div class="stack plan"><Rows key={console.morning}/></div>
     </div>
   </section>

@@ -1,3 +1,4 @@
+import ./pattern { all_open }
 import ./stations { Origin, midway }
 
 // A line with its own clock. In calm weather the first cabin leaves at 12 seconds, and takes 72 to
@@ -10,10 +11,10 @@ fn Bench.add(edit self, count: Int, from: Station, to: Station, uses_wheelchair:
   }
 }
 
-fn Bench.run_to(edit self, time: Int, plan: Pattern = pattern.all_open, wind: Wind = :calm) {
+fn Bench.run_to(edit self, time: Int, pattern: Pattern = all_open, wind: Wind = :calm) {
   while @now < time {
     @now += 1
-    @line.run(@now, wind, plan)
+    @line.run(@now, wind, pattern)
   }
 }
 
@@ -30,12 +31,12 @@ test "a rider waits, rides and finishes" {
   expect bench.counts() == (0, 0, 1)
 }
 
-fn left_at_mirador(plan: Pattern) -> Int {
+fn left_at_mirador(pattern: Pattern) -> Int {
   var bench = Bench {}
   bench.add(200, :wayra, :centro)
-  bench.run_to(83, plan)
+  bench.run_to(83, pattern)
   bench.add(25, :mirador, :centro)
-  bench.run_to(120, plan)
+  bench.run_to(120, pattern)
   bench.line.platform(:mirador).queue.size
 }
 
@@ -79,12 +80,12 @@ test "wheelchair users who board in the same second share one pause" {
 }
 
 test "a wheelchair user whom full or reserved cabins pass by doesn't pause the rope" {
-  (at_the_top, plan) = each((200, Pattern([:wayra])), (0, Pattern([:qhatu])))
+  (at_the_top, pattern) = each((200, Pattern([:wayra])), (0, Pattern([:qhatu])))
   var bench = Bench {}
   bench.add(at_the_top, :wayra, :centro)
-  bench.run_to(83, plan)
+  bench.run_to(83, pattern)
   bench.add(1, :mirador, :centro, uses_wheelchair: true)
-  bench.run_to(120, plan)
+  bench.run_to(120, pattern)
   expect bench.line.platform(:mirador).wheelchairs() == 1 and bench.line.rope.meters_run == 600
 }
 
@@ -201,19 +202,19 @@ fn Model.call(edit self, here: Int) {
   @waiting_calls.push(here)
 }
 
-fn Model.tick(edit self, plan: [Origin], wind: Wind) {
+fn Model.tick(edit self, pattern: [Origin], wind: Wind) {
   @now += 1
   if @now <= @stopped_until { return }
   @meters_since_sent += 5 - Int(wind)
-  if @meters_since_sent >= 60 { @shift(plan) }
+  if @meters_since_sent >= 60 { @shift(pattern) }
 }
 
-fn Model.shift(edit self, plan: [Origin]) {
+fn Model.shift(edit self, pattern: [Origin]) {
   @sent += 1
   @meters_since_sent = 0
   @stopped_for = []
   _ = @cabins.pop()
-  @cabins.insert(0, ModelCabin { kept_for: Int(plan[@sent % plan.size]) })
+  @cabins.insert(0, ModelCabin { kept_for: Int(pattern[@sent % pattern.size]) })
   if @cabins[0].kept_for == 0 and @waiting_calls.size > 0 {
     @cabins[0] = ModelCabin { kept_for: @waiting_calls.remove(0), is_called: true }
   }
@@ -283,7 +284,7 @@ type Presses = List<Midway> where it.size <= 4
 
 // Several groups come in one second, so that wheelchair users often board at two stations at once.
 // A spell is at least a minute, and can end with the cabins anywhere.
-data Spell { groups: Groups, calls: Presses, plan: Pattern, wind: Wind, extra_seconds: u8 }
+data Spell { groups: Groups, calls: Presses, pattern: Pattern, wind: Wind, extra_seconds: u8 }
 
 test "the line agrees with a plain model" (spells: List<Spell>) {
   var bench = Bench {}, model = Model {}
@@ -304,8 +305,8 @@ test "the line agrees with a plain model" (spells: List<Spell>) {
       model.expect_to_match(bench.line)
     }
 
-    bench.run_to(bench.now + 60 + spell.extra_seconds, spell.plan, spell.wind)
-    while model.now < bench.now { model.tick(spell.plan.cabins, spell.wind) }
+    bench.run_to(bench.now + 60 + spell.extra_seconds, spell.pattern, spell.wind)
+    while model.now < bench.now { model.tick(spell.pattern.cabins, spell.wind) }
     model.expect_to_match(bench.line)
   }
 }

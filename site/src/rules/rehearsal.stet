@@ -17,10 +17,10 @@ pub data Figures {
 }
 
 // This takes the same steps as the console does, on a shift of its own.
-pub fn rehearse(morning: Morning, plan: Timetable) -> Figures {
+pub fn rehearse(morning: Morning, timetable: Timetable) -> Figures {
   choice = Choice(all_open, follows_timetable: true)
   var shift = Shift(morning)
-  while not shift.is_over() { shift.tick_as(choice, plan) }
+  while not shift.is_over() { shift.tick_as(choice, timetable) }
   figures_of(shift)
 }
 

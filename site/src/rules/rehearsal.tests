@@ -8,29 +8,29 @@ test "a rehearsal gives what pausing on each row's minute and setting it by hand
   morning: Morning,
   presses: Presses,
 ) {
-  var plan = Timetable()
+  var timetable = Timetable()
   for (minutes, cabin) in presses {
     time = rush_start + minutes * minute
-    if not plan.rows.any(row => row.from == time) { plan.add(time) }
-    plan.edit_pattern(plan.rows.count(row => row.from < time), :cycle(Int(cabin) % 8))
+    if not timetable.rows.any(row => row.from == time) { timetable.add(time) }
+    timetable.edit_pattern(timetable.rows.count(row => row.from < time), :cycle(Int(cabin) % 8))
   }
 
   var by_hand = Shift(morning), mine = copy all_open
   while not by_hand.is_over() {
-    for row in plan.rows {
+    for row in timetable.rows {
       if row.from == by_hand.now { mine = row.pattern }
     }
 
     by_hand.tick_as(Choice(mine), Timetable())
   }
 
-  expect rehearse(morning, plan) == figures_of(by_hand)
+  expect rehearse(morning, timetable) == figures_of(by_hand)
 
   // Keeping that morning gives a timetable that runs the same, with no row like the one before.
   kept = Timetable.of_minutes(by_hand.minute_patterns)
   for minutes in 0..60 {
     time = rush_start + minutes * minute
-    expect kept.row_at(time).pattern == plan.row_at(time).pattern
+    expect kept.row_at(time).pattern == timetable.row_at(time).pattern
   }
 
   for at in 1..kept.rows.size { expect kept.rows[at].pattern != kept.rows[at - 1].pattern }

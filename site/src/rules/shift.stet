@@ -78,13 +78,13 @@ pub fn Shift.wind(self) -> Wind {
 }
 
 // Lets one second pass, with the controller's line run as they've chosen.
-pub fn Shift.tick_as(edit self, choice: Choice, plan: Timetable) {
+pub fn Shift.tick_as(edit self, choice: Choice, timetable: Timetable) {
   require @now >= rush_start
 
   spec chosen = if choice.is_on_autopilot {
     old @suggestion
   } else if choice.follows_timetable {
-    plan.row_at(old @now).pattern
+    timetable.row_at(old @now).pattern
   } else {
     choice.own
   }
@@ -96,7 +96,7 @@ pub fn Shift.tick_as(edit self, choice: Choice, plan: Timetable) {
     == (old @has_used_autopilot or (choice.is_on_autopilot and @now > old @now))
 
   if choice.is_on_autopilot and not @is_over() { @has_used_autopilot = true }
-  @tick(choice.in_force(@suggestion, plan.row_at(@now).pattern))
+  @tick(choice.in_force(@suggestion, timetable.row_at(@now).pattern))
 }
 
 // Lets one second pass.

@@ -1,8 +1,8 @@
 import ./score { worst_wait }
 import ./stations { origins }
 
-fn Shift.run(edit self, seconds: Int, plan: Pattern = all_open) {
-  for _ in 0..seconds { @tick(plan) }
+fn Shift.run(edit self, seconds: Int, pattern: Pattern = all_open) {
+  for _ in 0..seconds { @tick(pattern) }
 }
 
 test "with nothing reserved, the top is fine and Qhatu is stranded" {
@@ -66,14 +66,14 @@ test "whatever is added, a line that's run in the same way as another ends up th
   morning: Morning,
   troubles: Troubles,
 ) {
-  var idle = Shift(morning), following = Shift(morning)
+  var idle = Shift(morning), on_autopilot = Shift(morning)
   for (trouble, seconds) in troubles {
     idle.cause(trouble)
     idle.run(seconds)
-    following.cause(trouble)
-    for _ in 0..seconds { following.tick(copy following.suggestion) }
-    expect idle.line == idle.unreserved and idle.line == following.unreserved
-    expect following.line == following.advised and following.line == idle.advised
+    on_autopilot.cause(trouble)
+    for _ in 0..seconds { on_autopilot.tick(copy on_autopilot.suggestion) }
+    expect idle.line == idle.unreserved and idle.line == on_autopilot.unreserved
+    expect on_autopilot.line == on_autopilot.advised and on_autopilot.line == idle.advised
   }
 }
 
@@ -159,9 +159,7 @@ test "each morning's wind and crowds come just when its forecast says" (morning:
   }
 }
 
-test "following the suggestions cuts each morning's longest wait by over a third" (
-  morning: Morning,
-) {
+test "taking every suggestion cuts each morning's longest wait by over a third" (morning: Morning) {
   var shift = Shift(morning)
   while not shift.is_over() { shift.tick(copy shift.suggestion) }
   expect shift.line == shift.advised
@@ -196,25 +194,25 @@ test "the same patterns at the same times give the waits that they always have" 
 }
 
 // Runs the line up to this time of day, written as in 7_20_06.
-fn Shift.run_to(edit self, time: Int, plan: Pattern = all_open) {
-  @run(time / 10000 * 3600 + time / 100 % 100 * 60 + time % 100 - @now, plan)
+fn Shift.run_to(edit self, time: Int, pattern: Pattern = all_open) {
+  @run(time / 10000 * 3600 + time / 100 % 100 * 60 + time % 100 - @now, pattern)
 }
 
 // The called cabin leaves the top in just this second.
-fn Shift.expect_departure(edit self, time: Int, station: Station, plan: Pattern = all_open) {
-  @run_to(time - 1, plan)
+fn Shift.expect_departure(edit self, time: Int, station: Station, pattern: Pattern = all_open) {
+  @run_to(time - 1, pattern)
   expect @line.calls.waiting.has(station)
-  @tick(plan)
+  @tick(pattern)
   number = @line.calls.on_its_way[station]
   expect @line.rope.position(number) == 0 and @line.cabins[number].reserved_for == station
 }
 
 // Ten riders get in, and the call ends, in just this second.
-fn Shift.expect_boarding(edit self, time: Int, station: Station, plan: Pattern = all_open) {
-  @run_to(time - 1, plan)
+fn Shift.expect_boarding(edit self, time: Int, station: Station, pattern: Pattern = all_open) {
+  @run_to(time - 1, pattern)
   before = @line.platform(station).boarded
   expect @line.calls.has(station)
-  @tick(plan)
+  @tick(pattern)
   expect @line.platform(station).boarded == before + 10 and not @line.calls.has(station)
 }
 

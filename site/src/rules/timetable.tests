@@ -1,21 +1,21 @@
 fn at_minute(minutes: Int) -> Int { rush_start + minutes * minute }
 
 test "a row is in force from the first second of its minute" {
-  var plan = Timetable()
-  plan.add(at_minute(30))
-  starts = [0, 1799, 1800, 3600].map(seconds => plan.row_at(rush_start + seconds).from)
+  var timetable = Timetable()
+  timetable.add(at_minute(30))
+  starts = [0, 1799, 1800, 3600].map(seconds => timetable.row_at(rush_start + seconds).from)
   expect starts == [0, 0, 30, 30].map(at_minute)
 }
 
 test "a row can be at any free minute from 07:01 to 07:59, and at no other time" {
-  var plan = Timetable()
+  var timetable = Timetable()
   for time in [at_minute(-1), at_minute(60), at_minute(30) + 30] {
-    expect plan.add(time) fails Refusal.unusable
+    expect timetable.add(time) fails Refusal.unusable
   }
 
-  for minutes in reverse 1..60 { plan.add(at_minute(minutes)) }
-  expect plan.rows.map(row => row.from) == List.filled_by(60, at_minute)
-  for row in copy plan.rows { expect plan.add(row.from) fails Refusal.taken(_) }
+  for minutes in reverse 1..60 { timetable.add(at_minute(minutes)) }
+  expect timetable.rows.map(row => row.from) == List.filled_by(60, at_minute)
+  for row in copy timetable.rows { expect timetable.add(row.from) fails Refusal.taken(_) }
 }
 
 // These are few, so that steps often ask for the same minute.
@@ -24,34 +24,34 @@ type Step = add(Minutes) | retime(u8, Minutes) | remove(u8) | press(u8)
 
 // The model has a place for each minute, which is empty unless a row starts then.
 test "a timetable agrees with a plain model" (steps: List<Step>) {
-  var plan = Timetable(), model: List<Pattern?> = List.filled(60, none)
+  var timetable = Timetable(), model: List<Pattern?> = List.filled(60, none)
   model[0] = all_open
   for step in steps {
     used = List.filled_by(60, it => it).filter(it => model[it] is not none)
     match step {
-      :add(to) if to < 0 or used.has(to) => expect plan.add(at_minute(to)) fails _
+      :add(to) if to < 0 or used.has(to) => expect timetable.add(at_minute(to)) fails _
       :add(to) => {
-        plan.add(at_minute(to))
+        timetable.add(at_minute(to))
         model[to] = model[used.filter(it => it < to).max() else 0]
       }
       :retime(number, to) if used.size > 1 => {
         at = 1 + Int(number) % (used.size - 1)
         if to < 0 or (used.has(to) and to != used[at]) {
-          expect plan.retime(at, at_minute(to)) fails _
+          expect timetable.retime(at, at_minute(to)) fails _
         } else {
-          plan.retime(at, at_minute(to))
+          timetable.retime(at, at_minute(to))
           model.swap(used[at], to)
         }
       }
       :remove(number) if used.size > 1 => {
         at = 1 + Int(number) % (used.size - 1)
-        plan.remove(at)
+        timetable.remove(at)
         model[used[at]] = none
       }
       :retime(_, _) | :remove(_) => continue
       :press(number) => {
         at = Int(number) % used.size
-        plan.edit_pattern(at, :cycle(at % 8))
+        timetable.edit_pattern(at, :cycle(at % 8))
         if edit model[used[at]] is some(kept) { kept.cycle(at % 8) }
       }
     }
@@ -62,9 +62,9 @@ test "a timetable agrees with a plain model" (steps: List<Step>) {
         expected.push(Row { from: at_minute(minutes), pattern: kept })
       }
 
-      expect plan.row_at(at_minute(minutes) + 59) == expected.last()
+      expect timetable.row_at(at_minute(minutes) + 59) == expected.last()
     }
 
-    expect plan.rows == expected
+    expect timetable.rows == expected
   }
 }
