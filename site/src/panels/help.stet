@@ -1,7 +1,7 @@
 import widgets/dialog
 import widgets/shortcuts
 import ../commands { commands }
-import ./pattern_editor { CabinIcon }
+import ./pattern_parts { CabinIcon }
 
 pub view Help(on.close) {
   <dialog.Dialog class="help" aria-label="How it works" on.close={on.close()}>

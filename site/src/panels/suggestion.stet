@@ -2,7 +2,7 @@
 // autopilot.
 import ../console
 import ../rules/clock { time_text }
-import ./pattern_editor { CabinIcon, summary }
+import ./pattern_parts { CabinIcon, summary }
 
 pub view Suggestion() {
   suggested = console.shift.suggestion

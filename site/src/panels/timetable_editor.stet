@@ -4,7 +4,7 @@ import ../console
 import ../rules/clock { read_time, time_text }
 import ../rules/timetable { Refusal, Row, Start }
 import ../timetable_edits
-import ./pattern_editor { CabinButtons, PatternButtons, ShutOutWarning }
+import ./pattern_parts { CabinButtons, PatternButtons, ShutOutWarning }
 import ./rehearsal { Rehearsal }
 
 pub view TimetableEditor() {
