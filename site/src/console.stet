@@ -12,6 +12,8 @@ var choice = setup.kept_choice()
 
 pub live morning = @shift.morning
 pub live timetable = timetables.of(@morning)
+
+// Nothing reads this. It saves the setup whenever that changes.
 live setup_keeper = setup.keeper(@morning, @choice)
 
 pub live is_on_autopilot = @choice.is_on_autopilot

@@ -123,6 +123,7 @@ pub fn Shift.tick(edit self, pattern: Pattern) {
   if @now >= rush_start and @now % minute == 0 { @minute_patterns.push(pattern) }
   @now += 1
   for rider in @demand.arrivals(@now) {
+    // Letting riders in moves none of the three ropes.
     invariant identical(@line.rope, old @line.rope)
     invariant identical(@unreserved.rope, old @unreserved.rope)
     invariant identical(@advised.rope, old @advised.rope)
